@@ -1,0 +1,84 @@
+// The house: nine rooms on a square plan, and the doors between them.
+import random { Rng }
+
+pub table Room | title: Str {
+  kitchen      | "Kitchen"
+  hall         | "Hall"
+  lounge       | "Lounge"
+  study        | "Study"
+  bedroom      | "Bedroom"
+  playroom     | "Playroom"
+  laundry      | "Laundry"
+  garage       | "Garage"
+  garden       | "Garden"
+}
+
+pub table Direction | columns: Int | rows: Int {
+  north             | 0            | -1
+  south             | 0            | 1
+  west              | -1           | 0
+  east              | 1            | 0
+}
+
+// The number of rooms along each side of the plan.
+pub const side = 3
+
+// Doors beyond those that connect the house, so that there's more than one way around it.
+const spare_doors = 2
+
+// `plan` lists the rooms row by row, from the north-west corner.
+pub type House { plan: List<Room>, doors: List<(Room, Room)> }
+
+pub fn House.generate(edit rng: Rng) -> House {
+  var house = House { plan: rng.sample(Room.all, Room.all.size), doors: [] }
+  var reached: List<Room> = [:kitchen]
+  while rng.choice(
+    house.solid_walls().filter(((from, to)) => reached.has(from) and not reached.has(to))
+  ) is some(wall) {
+    house.doors.push(wall)
+    reached.push(wall.1)
+  }
+
+  for _ in 0..spare_doors {
+    house.doors.push(
+      rng.choice(house.solid_walls()) else panic("four walls are left to choose from")
+    )
+  }
+
+  house
+}
+
+// Lists each wall that has no door twice, once from each side.
+fn House.solid_walls(self) -> List<(Room, Room)> {
+  var walls = List<(Room, Room)>()
+  for room in Room.all {
+    for direction in Direction.all {
+      if @beside(room, direction) is some(other) and not @has_door(room, other) {
+        walls.push((room, other))
+      }
+    }
+  }
+
+  walls
+}
+
+// Returns the room's column and row on the plan.
+pub fn House.position(self, room: Room) -> (Int, Int) {
+  index = @plan.find(room) else panic("every room is on the plan")
+  (index % side, index / side)
+}
+
+fn House.beside(self, room: Room, direction: Direction) -> Room? {
+  (from_column, from_row) = @position(room)
+  column = from_column + direction.columns
+  row = from_row + direction.rows
+  if 0 <= column < side and 0 <= row < side { @plan[row * side + column] } else { none }
+}
+
+pub fn House.has_door(self, a: Room, b: Room) -> Bool { @doors.has((a, b)) or @doors.has((b, a)) }
+
+// Returns the room through the door on that side, or none if there's only a wall.
+pub fn House.through_door(self, room: Room, direction: Direction) -> Room? {
+  other = try @beside(room, direction)
+  if @has_door(room, other) { other } else { none }
+}
