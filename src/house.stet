@@ -27,7 +27,7 @@ pub const side = 3
 const spare_doors = 2
 
 // `plan` lists the rooms row by row, from the north-west corner.
-pub type House { plan: List<Room>, doors: List<(Room, Room)> }
+pub data House { plan: List<Room>, doors: List<(Room, Room)> }
 
 pub fn House.generate(edit rng: Rng) -> House {
   var house = House { plan: rng.sample(Room.all, Room.all.size), doors: [] }
