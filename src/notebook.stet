@@ -1,0 +1,80 @@
+// The detective's notebook. It knows only what she has been told or has found.
+import ./afternoon { Afternoon, Person, Time }
+import ./facts { Fact, all_true, could_have_taken }
+import ./house { Room }
+
+pub type Source = clue(Room) | said(Person) | confessed(Person)
+pub data Entry { source: Source, fact: Fact }
+
+// The only fib that anyone tells is that they were alone in some room. If that's what this entry
+// says, this returns who said it and about when. Any other entry is sure.
+pub fn Entry.possible_fib(self) -> (Person, Time)? {
+  :said(speaker) = @source else return none
+  :only(people, _, time) = @fact else return none
+  if people == [speaker] { (speaker, time) } else { none }
+}
+
+pub fn Entry.is_sure(self) -> Bool { @possible_fib() is none }
+
+// The notebook has a row for each room and one for the cake, and a column for each time.
+pub type Row = room(Room) | cake
+
+pub fn Entry.square(self) -> (Row, Time) {
+  match @fact {
+    :was_in(_, room, time) | :only(_, room, time) => (:room(room), time)
+    :cake_there(time) | :cake_gone(time) => (:cake, time)
+  }
+}
+
+pub type Notebook {
+  pub readonly entries: List<Entry> = [],
+  pub readonly crossed_out: List<Entry> = [],
+}
+
+pub fn Notebook.new() -> Notebook { Notebook {} }
+
+pub fn Notebook.write(edit self, news: [Entry]) {
+  claim every entry: Entry {
+    @entries.has(entry) == ((old @entries).has(entry) or news.has(entry))
+  }
+
+  for at, entry in news {
+    invariant every other: Entry {
+      @entries.has(other) == ((old @entries).has(other) or news[..at].has(other))
+    }
+
+    _ = @entries.push_unique(entry)
+  }
+}
+
+pub fn Notebook.cross_out(edit self, entry: Entry) { @crossed_out.push(entry) }
+
+pub fn Notebook.in_square(self, row: Row, time: Time) -> List<Entry> {
+  @entries.filter(entry => entry.square() == (row, time))
+}
+
+pub spec fn sure_ones_are_true(entries: [Entry], actual: Afternoon) -> Bool {
+  every entry in entries {
+    if entry.is_sure() { entry.fact.is_true_of(actual) }
+  }
+}
+
+pub fn Notebook.sure_facts(self) -> List<Fact> {
+  claim every actual: Afternoon {
+    all_true(result, actual) == sure_ones_are_true(@entries, actual)
+  }
+
+  @entries.filter(entry => entry.is_sure()).map(entry => entry.fact)
+}
+
+// Lists everyone who could have taken the cake without making a sure entry false.
+pub fn Notebook.suspects(self) -> List<Person> {
+  claim every person: Person {
+    result.has(person) == any possible: Afternoon {
+      possible.thief == person and sure_ones_are_true(@entries, possible)
+    }
+  }
+
+  known = @sure_facts()
+  Person.all.filter(person => could_have_taken(known, person))
+}
