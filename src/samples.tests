@@ -1,6 +1,7 @@
 // A case that's written out by hand, for the tests to share.
 import ./afternoon { Afternoon }
 import ./house { House, Room }
+import ./mystery { Fib, Mystery }
 
 //   Kitchen - Hall    - Lounge
 //      |       |          |
@@ -38,5 +39,25 @@ pub fn actual() -> Afternoon {
     ],
     thief: :ben,
     taken_at: 2,
+  }
+}
+
+// Mum and Dad give away Gran's fib. Her confession gives away Uncle Ted's, his gives away Auntie
+// Flo's, and hers gives away Ben's.
+pub const gran_fib = Fib { person: :gran, time: 2, cover: :hall, secret: :late_present }
+pub const uncle_fib = Fib { person: :uncle, time: 2, cover: :bedroom, secret: :dance }
+pub const auntie_fib = Fib { person: :auntie, time: 2, cover: :garage, secret: :vase }
+pub const ben_fib = Fib { person: :ben, time: 2, cover: :study, secret: none }
+
+pub fn case() -> Mystery {
+  Mystery {
+    plan: plan(),
+    actual: actual(),
+    motive: :cat,
+    fibs: [gran_fib, uncle_fib, auntie_fib, ben_fib],
+    glances: [[none; 6]; 6],
+    clue_times: [0, 4, 2, 0, 4, 0, 4, 1, 0],
+    trail: [:kitchen, :study, :laundry],
+    waiting_in: [:hall, :laundry, :lounge, :garage, :study, :playroom],
   }
 }

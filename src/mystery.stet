@@ -1,0 +1,104 @@
+// One case: what really happened, who fibs about it, and what there is to find.
+import ./afternoon { Afternoon, Person, Time, family_size, time_count }
+import ./facts { Fact }
+import ./house { Direction, House, Room }
+import ./notebook { Entry, Notebook, Source }
+import ./witness
+
+pub type Secret = late_present | card | song | dance | vase | balloons | nap | magic
+
+// Why the thief took the cake.
+pub type Motive = cat | spelling | nibble | sunshine | sprinkles
+
+// `person` pretends to have been alone in `cover` at `time`. The thief's fib about the time of the
+// theft is the one with no `secret`.
+pub data Fib { person: Person, time: Time, cover: Room, secret: Secret? }
+
+pub fn Fib.entry(self) -> Entry {
+  Entry { source: :said(@person), fact: :only([@person], @cover, @time) }
+}
+
+pub data Mystery {
+  plan: House,
+  actual: Afternoon,
+  motive: Motive,
+  fibs: List<Fib>,
+  glances: [[Direction?; time_count]; family_size],  // Which way each person looked at each time.
+  clue_times: List<Time>,  // For each room, the time that its clue is about.
+  trail: List<Room>,  // The crumbs, from the kitchen to where the cake is hidden.
+  waiting_in: List<Room>,  // For each person, where they are now. No two share a room.
+}
+
+pub fn Mystery.hiding_place(self) -> Room {
+  @trail.last() else panic("the trail starts in the kitchen")
+}
+
+pub fn Mystery.crumbs_lead_to(self, room: Room) -> Room? {
+  step = try @trail.find(room)
+  @trail.get(step + 1)
+}
+
+pub fn Mystery.relative_in(self, room: Room) -> Person? {
+  Person.all.first_where(person => @waiting_in[Int(person)] == room)
+}
+
+pub fn Mystery.fib_in(self, entry: Entry) -> Fib? {
+  claim (result is not none) == any fib in @fibs { fib.entry() == entry }
+  claim if result is some(fib) { fib.entry() == entry }
+
+  @fibs.first_where(fib => fib.entry() == entry)
+}
+
+pub spec fn Mystery.true_or_fibs(self, entries: [Entry]) -> Bool {
+  every entry in entries {
+    entry.fact.is_true_of(@actual) or any fib in @fibs { fib.entry() == entry }
+  }
+}
+
+// The answer to "Where were you at that time, and who did you see?"
+pub fn Mystery.answer(self, person: Person, time: Time) -> List<Entry> {
+  claim @true_or_fibs(result)
+
+  if @fibs.first_where(fib => fib.person == person and fib.time == time) is some(told) {
+    return [told.entry()]
+  }
+
+  entries_from(
+    :said(person),
+    witness.account(@plan, @actual, person, time, @glances[Int(person)][time]),
+  )
+}
+
+// A clue at either end of the trail is about the cake. The others say who was in their room.
+pub fn Mystery.clue(self, room: Room) -> Entry {
+  claim result.fact.is_true_of(@actual)
+
+  time = @clue_times[Int(room)]
+  is_about_cake = room == :kitchen or room == @hiding_place()
+  fact: Fact = if is_about_cake and witness.cake_at(@actual, time) is some(cake) {
+    cake
+  } else if @actual.people_in(room, time).first() is some(person) {
+    :was_in(person, room, time)
+  } else {
+    :only([], room, time)
+  }
+
+  Entry { source: :clue(room), fact }
+}
+
+// A fibber who is caught takes the fib back. One with a harmless secret also says what really
+// happened, but the thief doesn't.
+pub fn Mystery.own_up(self, fib: Fib, edit notes: Notebook) {
+  claim every entry in notes.entries {
+    (old notes).entries.has(entry) or entry.fact.is_true_of(@actual)
+  }
+
+  notes.cross_out(fib.entry())
+  if fib.secret is none { return }
+  truth = witness.account(@plan, @actual, fib.person, fib.time, none)
+  notes.write(entries_from(:confessed(fib.person), truth))
+}
+
+fn entries_from(source: Source, told: [Fact]) -> List<Entry> {
+  told.map(fact => Entry { source, fact })
+}
