@@ -1,0 +1,28 @@
+import ./samples
+
+test "each confession exposes the next fib, until only the thief is left" {
+  case = samples.case()
+  notes = open_evidence(case)
+  expect notes.suspects() == [:gran, :uncle, :auntie, :ben]
+  expect exposed_fibs(case, notes) == [samples.gran_fib]
+  expect all_evidence(case).crossed_out == case.fibs.map(fib => fib.entry())
+  expect is_fair(case)
+}
+
+test "a case is unfair if a fib can't be caught" {
+  var case = samples.case()
+  case.fibs[3].cover = :garden
+  expect all_evidence(case).suspects() == [:ben] and not is_fair(case)
+}
+
+test "a case is unfair if someone innocent has no alibi" {
+  var case = samples.case()
+  _ = case.fibs.remove(2)
+  expect all_evidence(case).suspects() == [:auntie, :ben] and not is_fair(case)
+}
+
+test "a case is unfair if someone would own up to telling the truth" {
+  var case = samples.case()
+  case.fibs[2].cover = :study
+  expect all_evidence(case).crossed_out.size == 4 and not is_fair(case)
+}
