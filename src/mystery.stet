@@ -42,13 +42,6 @@ pub fn Mystery.relative_in(self, room: Room) -> Person? {
   Person.all.first_where(person => @waiting_in[Int(person)] == room)
 }
 
-pub fn Mystery.fib_in(self, entry: Entry) -> Fib? {
-  claim (result is not none) == any fib in @fibs { fib.entry() == entry }
-  claim if result is some(fib) { fib.entry() == entry }
-
-  @fibs.first_where(fib => fib.entry() == entry)
-}
-
 pub spec fn Mystery.true_or_fibs(self, entries: [Entry]) -> Bool {
   every entry in entries {
     entry.fact.is_true_of(@actual) or any fib in @fibs { fib.entry() == entry }

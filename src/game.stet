@@ -1,0 +1,127 @@
+// An investigation: what the detective can do, and how much of her hour it takes.
+import ./afternoon { Afternoon, Person, Time, family_size, time_count }
+import ./facts { can_both_be_true }
+import ./house { Direction, Room }
+import ./mystery { Fib, Mystery }
+import ./notebook { Entry, Notebook, sure_ones_are_true }
+
+pub const hour = 60
+pub const minutes_to_ask = 1
+pub const minutes_to_search = 2
+pub const minutes_for_mistake = 2
+
+// There's time for every question and every search.
+claim family_size * time_count * minutes_to_ask + Room.all.size * minutes_to_search < hour
+
+pub type Refusal = nobody_here | out_of_time
+
+// A challenge that succeeds lists who owned up. That's nobody if the fib was crossed out already.
+pub type Challenge = succeeded(List<Fib>) | both_could_be_true
+
+pub type Verdict = proved | lucky_guess | wrong
+
+pub type Game {
+  pub readonly case: Mystery,
+  pub readonly notes: Notebook,
+  pub readonly room: Room = :kitchen,
+  pub readonly minutes_left: Size = hour,
+}
+  // Nothing in the notebook is false, apart from the fibs.
+  claim @case.true_or_fibs(@notes.entries)
+
+// The notebook never misleads her: what it marks as sure is true, and it never clears the thief.
+pub proof fn notebook_can_be_trusted(current: Game) {
+  claim sure_ones_are_true(current.notes.entries, current.case.actual)
+  claim current.notes.suspects().has(current.case.actual.thief)
+}
+
+pub fn Game.new(take case: Mystery) -> Game { Game { case, notes: Notebook.new() } }
+
+// Returns false if there's no door that way.
+pub fn Game.walk(edit self, direction: Direction) -> Bool {
+  @room = @case.plan.through_door(@room, direction) else return false
+  true
+}
+
+pub fn Game.has_asked(self, person: Person, time: Time) -> Bool {
+  @notes.entries.any(entry => entry.source == :said(person) and entry.square().1 == time)
+}
+
+pub fn Game.has_searched(self, room: Room) -> Bool {
+  @notes.entries.any(entry => entry.source == :clue(room))
+}
+
+pub fn Game.has_found_cake(self) -> Bool { @has_searched(@case.hiding_place()) }
+
+pub fn Game.has_caught(self, fib: Fib) -> Bool { @notes.crossed_out.has(fib.entry()) }
+
+// Returns how many secrets she has unlocked, and how many there are.
+pub fn Game.secret_tally(self) -> (Int, Int) {
+  secrets = @case.fibs.filter(fib => fib.secret is not none)
+  (secrets.count(fib => @has_caught(fib)), secrets.size)
+}
+
+// Whatever she starts before the party, she may finish.
+fn Game.spend(edit self, minutes: Size) { @minutes_left = max(@minutes_left - minutes, 0) }
+
+// Hearing or seeing something again is free.
+fn Game.pay_unless_repeated(edit self, minutes: Size, is_repeated: Bool) {
+  if is_repeated { return }
+  if @minutes_left == 0 { fail Refusal.out_of_time }
+  @spend(minutes)
+}
+
+// Asks the relative in this room about a time. Returns who that is, and their answer.
+pub fn Game.ask(edit self, time: Time) -> (Person, List<Entry>) {
+  person = @case.relative_in(@room) else fail Refusal.nobody_here
+  @pay_unless_repeated(minutes_to_ask, @has_asked(person, time))
+  answer = @case.answer(person, time)
+  @notes.write(answer)
+  (person, answer)
+}
+
+pub fn Game.search(edit self) -> Entry {
+  @pay_unless_repeated(minutes_to_search, @has_searched(@room))
+  clue = @case.clue(@room)
+  @notes.write([clue])
+  clue
+}
+
+pub fn Game.challenge(edit self, a: Entry, b: Entry) -> Challenge {
+  require @notes.entries.has(a), @notes.entries.has(b)
+  claim (result is :succeeded(_)) == every possible: Afternoon {
+    not (a.fact.is_true_of(possible) and b.fact.is_true_of(possible))
+  }
+
+  // Only a fib that she pointed at is owned up to.
+  claim if result is :succeeded(caught) {
+    every fib in caught {
+      @case.fibs.has(fib) and (fib.entry() == a or fib.entry() == b)
+    }
+  }
+
+  // Being right costs no time, and being wrong unlocks nothing.
+  claim if result is :succeeded(_) {
+    @minutes_left == old @minutes_left
+  } else {
+    @notes == old @notes
+  }
+
+  if can_both_be_true(a.fact, b.fact) {
+    @spend(minutes_for_mistake)
+    return :both_could_be_true
+  }
+
+  fresh = @case.fibs.filter(fib => (fib.entry() == a or fib.entry() == b) and not @has_caught(fib))
+  for fib in fresh { @case.own_up(fib, edit @notes) }
+  :succeeded(fresh)
+}
+
+pub fn Game.verdict(self, accused: Person) -> Verdict {
+  // She's never told that she's wrong after the notebook has cleared everyone else.
+  claim (result is :proved) == (@notes.suspects() == [accused])
+  claim (result is :wrong) == (accused != @case.actual.thief)
+
+  if accused != @case.actual.thief { return :wrong }
+  if @notes.suspects() == [accused] { :proved } else { :lucky_guess }
+}
