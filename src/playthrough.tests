@@ -1,0 +1,96 @@
+// Plays generated cases as a thorough child would, by rules of thumb that share no reasoning with
+// the game or its solver.
+import ./afternoon { Person, Time }
+import ./facts { Fact, can_both_be_true }
+import ./game { Game }
+import ./generate
+import ./house { Direction, Room }
+
+table back(direction: Direction) -> Direction {
+  :north => :south
+  :south => :north
+  :west  => :east
+  :east  => :west
+}
+
+// Searches each room and asks each question, and ends where she began.
+fn tour(edit current: Game) {
+  _ = current.search()
+  for time in 0..6 {
+    _ = current.ask(time) catch :nobody_here {}
+  }
+
+  for direction in Direction.all {
+    if not current.walk(direction) { continue }
+    if not current.has_searched(current.room) { tour(edit current) }
+    expect current.walk(back(direction))
+  }
+}
+
+fn placements(fact: Fact) -> List<(Person, Room, Time)> {
+  match fact {
+    :was_in(person, room, time) => [(person, room, time)]
+    :only(people, room, time) => people.map(person => (person, room, time))
+    else => []
+  }
+}
+
+fn denies(fact: Fact, person: Person, room: Room, time: Time) -> Bool {
+  if fact is :only(people, place, at) and place == room and at == time {
+    return not people.has(person)
+  }
+
+  placements(fact).any(((who, place, at)) => who == person and at == time and place != room)
+}
+
+fn clash(a: Fact, b: Fact) -> Bool {
+  placements(a).any(((person, room, time)) => denies(b, person, room, time))
+    or placements(b).any(((person, room, time)) => denies(a, person, room, time))
+}
+
+fn had_a_chance(known: [Fact], person: Person) -> Bool {
+  for time in 0..6 {
+    is_ruled_out = known.any(fact => match fact {
+      :cake_there(at) => time <= at
+      :cake_gone(at) => time >= at
+      else => denies(fact, person, :kitchen, time)
+    })
+
+    if not is_ruled_out { return true }
+  }
+
+  false
+}
+
+test "a thorough detective unlocks every secret and proves the case in time" (number: u32) {
+  set_time_limit(120s)
+  var current = Game.new(generate.case_numbered(number))
+  tour(edit current)
+  expect current.verdict(current.case.actual.thief) == :lucky_guess
+
+  // Confessions add entries, which get their turn too.
+  var next = 0
+  while next < current.notes.entries.size {
+    a = copy current.notes.entries[next]
+    for b in copy current.notes.entries[..next] {
+      expect can_both_be_true(a.fact, b.fact) == not clash(a.fact, b.fact)
+      if clash(a.fact, b.fact) {
+        expect current.challenge(a, b) is :succeeded(_)
+        expect current.notes.crossed_out.has(a) or current.notes.crossed_out.has(b)
+      }
+    }
+
+    next += 1
+  }
+
+  notes = current.notes
+  for entry in notes.entries {
+    expect notes.crossed_out.has(entry) != entry.fact.is_true_of(current.case.actual)
+  }
+
+  expect current.case.fibs.all(fib => current.has_caught(fib))
+  expect Person.all.filter(person => had_a_chance(notes.sure_facts(), person))
+    == [current.case.actual.thief]
+  expect current.verdict(current.case.actual.thief) == :proved
+  expect current.has_found_cake() and current.minutes_left == 6
+}

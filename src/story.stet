@@ -1,0 +1,120 @@
+// The prose around the facts. A passage is a list of paragraphs.
+import ./afternoon { Person, Time, clock }
+import ./house { Room }
+import ./mystery { Fib, Mystery, Secret }
+import ./notebook { Entry }
+import ./words
+
+table scenery(room: Room) -> Str {
+  :kitchen  => "The cake stand is empty. It still smells of chocolate in here."
+  :hall     => "Coats are piled on the pegs, and the tall clock ticks very loudly."
+  :lounge   => "A banner over the sofa says HAPPY 80TH BIRTHDAY GRANDPA."
+  :study    => "Books go all the way up to the ceiling. The spinny chair is tempting."
+  :bedroom  => "Party clothes are laid out on the bed. Biscuit the cat is asleep on them."
+  :playroom => "You pick your way across a dangerous field of building bricks."
+  :laundry  => "It's warm in here, and full of socks that have lost their friends."
+  :garage   => "Bikes, paint pots, spiders. There has never been room for the car."
+  :garden   => "Paper lanterns bob in the apple tree. A gnome avoids your eye."
+}
+
+table fidget(person: Person) -> Str {
+  :mum    => "counting candles"
+  :dad    => "losing a fight with some bunting"
+  :gran   => "knitting very fast"
+  :uncle  => "trying on party hats"
+  :auntie => "folding napkins into swans"
+  :ben    => "trying to look too old for parties"
+}
+
+table openers(person: Person) -> [Str; 3] {
+  :mum    => ["Quickly, then, sweetheart.", "Let me check my list.", "Good question!"]
+  :dad    => ["Yes, Inspector!", "Do I need a lawyer?", "This one's a piece of cake."]
+  :gran   => ["Let me think, dear.", "Knit one, purl one...", "What a sharp girl you are."]
+  :uncle  => ["Well now, old bean.", "Ho ho, a grilling!", "I remember it like it was today."]
+  :auntie => ["Darling, how thrilling!", "Picture the scene.", "Oh, the drama!"]
+  :ben    => ["Ugh. Fine.", "Are you writing this down?", "Little sisters are so nosy."]
+}
+
+pub fn arrival(case: Mystery, room: Room) -> List<Text> {
+  var passage: List<Text> = [scenery(room)]
+  if case.relative_in(room) is some(person) {
+    passage.push("{person.title} is here, {fidget(person)}.")
+  }
+
+  passage
+}
+
+pub fn interview(person: Person, time: Time, answer: [Entry]) -> List<Text> {
+  [
+    "You: \"Where were you at {clock(time)}, and who did you see?\"",
+    "{person.title}: \"{openers(person)[time % 3]} {words.spoken(person, answer)}\"",
+  ]
+}
+
+pub fn search(case: Mystery, room: Room, clue: Entry) -> List<Text> {
+  found = match clue.fact {
+    :cake_there(time) =>
+      "The cat's dinner camera shows the cake, safe at {clock(time)}. After that it only shows fur."
+    :cake_gone(time) => "The crumbs end at the picnic cooler, and inside is THE CAKE! The cooler's timer shows it has been shut since before {clock(time)}."
+    :was_in(person, _, time) => trace_of(person.title, room, clock(time))
+    :only(_, _, time) => sign_of_nobody(room, clock(time))
+  }
+
+  next = case.crumbs_lead_to(room) else return [found]
+  [found, "Chocolate crumbs! They lead to the {next.title}."]
+}
+
+fn trace_of(name: Str, room: Room, time: Str) -> Text {
+  match room {
+    :kitchen => "The cat's dinner camera caught {name}'s ankles at {time}."
+    :hall => "A parcel slip is on the mat. {name} signed for it here at {time}."
+    :lounge => "The karaoke machine recorded someone at {time}. That sneeze is {name}'s."
+    :study => "The computer took a photo by mistake at {time}. That's {name}'s ear."
+    :bedroom => "The old baby monitor recorded a hiccup at {time}. Only {name} hiccups like that."
+    :playroom =>
+      "Your toy robot never forgets a face. \"BEEP. I SAW {name.upper_ascii()} AT {time}.\""
+    :laundry => "The washer was started at {time}. The soapy thumbprint on its button is {name}'s."
+    :garage => "The camera on a bike helmet was left on. At {time} it filmed {name}'s elbow."
+    :garden => "The bird camera snapped a rare visitor at {time}: the top of {name}'s head."
+  }
+}
+
+fn sign_of_nobody(room: Room, time: Str) -> Text {
+  match room {
+    :kitchen => "The cat's dinner camera shows an empty room at {time}."
+    :hall => "A card from the postman says, \"Looked in at {time}. Nobody in the hall.\""
+    :lounge => "The TV says, \"Switched off at {time}, because the room was empty.\""
+    :study => "The computer took a photo by mistake at {time}. The whole room is empty."
+    :bedroom => "The old baby monitor saved a picture at {time}. Nobody's in it but the cat."
+    :playroom => "Your toy robot was on guard. \"BEEP. NO HUMANS AT {time}. I WAS LONELY.\""
+    :laundry => "The washer spat foam over the whole room at {time}, and nobody got soapy."
+    :garage => "The burglar alarm checked the garage at {time}, and found nobody at all."
+    :garden => "The sprinkler soaked the whole garden at {time}, and nobody got wet."
+  }
+}
+
+// What they were doing, and what they show to prove it.
+table admission(secret: Secret) -> (Str, Str) {
+  :late_present => ("wrapping Grandpa's present. I only bought it today", "a lumpy parcel")
+  :card         => ("making Grandpa's card. I forgot all about it", "ten glittery fingers")
+  :song         => ("practising a surprise song. I can't reach the high bit", "a very squeaky video")
+  :dance        => ("teaching myself to tango, with a mop", "a rather dizzy mop")
+  :vase         => ("gluing the best vase together. I was only juggling", "a vase with its handle upside down")
+  :balloons     => ("hiding the balloons. I sat on nine of them", "a pocketful of rubber scraps")
+  :nap          => ("having a little lie-down, when I'd promised to help", "a teddy bear called Gerald")
+  :magic        => ("rehearsing a magic trick for the party", "a sleeve stuffed with hankies")
+}
+
+pub fn confession(case: Mystery, fib: Fib) -> List<Text> {
+  name = fib.person.title
+  caught =
+    "{name} turns pink. \"All right, I wasn't in the {fib.cover.title} at {clock(fib.time)}.\""
+  secret = fib.secret
+    else return [caught, "\"Where was I really? I... I'd rather not say.\" How very interesting."]
+  (deed, evidence) = admission(secret)
+  room = case.actual.room_of(fib.person, fib.time)
+  [
+    caught,
+    "\"I was alone in the {room.title}, {deed}!\" To prove it, {name} shows you {evidence}. You promise not to tell.",
+  ]
+}

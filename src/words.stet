@@ -1,0 +1,53 @@
+// Puts facts into words, both as they're spoken and as the notebook has them.
+import ./afternoon { Person, clock }
+import ./facts { Fact }
+import ./notebook { Entry, Source }
+
+// Returns "Mum", "Mum and Dad" or "Mum, Dad and Ben".
+pub fn names(people: [Person]) -> Text {
+  last = people.last() else return "nobody"
+  if people.size == 1 { return last.title }
+  "{people[..people.size - 1].map(person => person.title).join(", ")} and {last.title}"
+}
+
+pub fn written(fact: Fact) -> Text {
+  match fact {
+    :was_in(person, room, time) => "{person.title} was in the {room.title} at {clock(time)}."
+    :only([], room, time) => "Nobody was in the {room.title} at {clock(time)}."
+    :only([person], room, time) => "{person.title} was alone in the {room.title} at {clock(time)}."
+    :only(people, room, time) => "Only {names(people)} were in the {room.title} at {clock(time)}."
+    :cake_there(time) => "The cake was still there at {clock(time)}."
+    :cake_gone(time) => "The cake had already gone at {clock(time)}."
+  }
+}
+
+pub fn credit(source: Source) -> Text {
+  match source {
+    :clue(room) => "{room.title} clue"
+    :said(person) => "{person.title} says"
+    :confessed(person) => "{person.title} admits"
+  }
+}
+
+pub fn spoken(speaker: Person, answer: [Entry]) -> Text {
+  answer.map(entry => sentence(speaker, entry.fact)).join(" ")
+}
+
+// A fib is worded just as the truth would be, so only the facts can give it away.
+fn sentence(speaker: Person, fact: Fact) -> Text {
+  match fact {
+    :only(people, room, time) => {
+      others = people.filter(person => person != speaker)
+      company = if others.is_empty() {
+        ", all by myself."
+      } else {
+        " with {names(others)}, and nobody else."
+      }
+
+      "At {clock(time)} I was in the {room.title}{company}"
+    }
+    :was_in(person, room, _) => "Through the door I spotted {person.title} in the {room.title}."
+    :cake_there(_) => "The cake was still on the table."
+    :cake_gone(_) => "The cake had already gone. I thought it was in the fridge!"
+  }
+}
