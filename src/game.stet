@@ -51,6 +51,13 @@ pub fn Game.has_searched(self, room: Room) -> Bool {
   @notes.entries.any(entry => entry.source == :clue(room))
 }
 
+// She knows of the crumbs in a room once she has searched it, or the room that they come from.
+pub fn Game.knows_of_crumbs(self, room: Room) -> Bool {
+  @case.trail.any(
+    step => @has_searched(step) and (step == room or @case.crumbs_lead_to(step) == room)
+  )
+}
+
 pub fn Game.has_found_cake(self) -> Bool { @has_searched(@case.hiding_place()) }
 
 pub fn Game.has_caught(self, fib: Fib) -> Bool { @notes.crossed_out.has(fib.entry()) }

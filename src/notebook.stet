@@ -26,6 +26,15 @@ pub fn Entry.square(self) -> (Row, Time) {
   }
 }
 
+// Lists the people whom this entry puts in its room.
+pub fn Entry.people(self) -> List<Person> {
+  match @fact {
+    :was_in(person, _, _) => [person]
+    :only(people, _, _) => people
+    :cake_there(_) | :cake_gone(_) => []
+  }
+}
+
 pub type Notebook {
   pub readonly entries: List<Entry> = [],
   pub readonly crossed_out: List<Entry> = [],
@@ -77,4 +86,17 @@ pub fn Notebook.suspects(self) -> List<Person> {
 
   known = @sure_facts()
   Person.all.filter(person => could_have_taken(known, person))
+}
+
+// Returns the room in which the entries that still stand put someone, and whether that's sure.
+pub fn Notebook.whereabouts(self, person: Person, time: Time) -> (Room, Bool)? {
+  var unsure: (Room, Bool)? = none
+  for entry in @entries {
+    (:room(room), at) = entry.square() else continue
+    if at != time or not entry.people().has(person) or @crossed_out.has(entry) { continue }
+    if entry.is_sure() { return (room, true) }
+    unsure = (room, false)
+  }
+
+  unsure
 }

@@ -1,0 +1,26 @@
+import ./screens { after, down, right, up }
+
+test "she starts in the kitchen, with an hour to go" {
+  screen = after("")
+  expect screen.contains("Party in 60 minutes") and screen.contains("The cake stand is empty")
+  expect screen.lines()[4].starts_with("│ [YOU]")
+  expect screen.lines()[5].starts_with("├────┤    ├────┼────┤    ├────┼")
+}
+
+test "the arrows walk through doors, but not walls" {
+  expect after(right).contains("Mum is here, counting candles.")
+  expect after(up).contains("That's a wall.")
+}
+
+test "a digit asks whoever is here about a time" {
+  screen = after("{right}3")
+  expect screen.contains("At 3:00 I was in the Hall with Dad") and screen.contains("3  3:00 ✓ Hall")
+  expect screen.contains("Party in 59 minutes")
+  expect after("{right}{right}3").contains("3:00 ✓ Hall?")
+  expect after("3").contains("There's nobody in here to ask.")
+}
+
+test "the map shows the crumbs as far as she has followed them" {
+  expect after("").count(".·:·.") == 0 and after("s").count(".·:·.") == 2
+  expect after("s{down}s{down}s").contains("[YOU]  CAKE!")
+}

@@ -1,0 +1,43 @@
+// The colors and small parts that the pages share. Color is never the only sign of anything.
+import extra/term_ui as ui
+import extra/tui { Color, Run, Style }
+import ./afternoon { Person, Time }
+import ./notebook { Notebook }
+
+pub const plain = Style {}
+pub const strong = Style { bold: true }
+pub const faint = Style { dim: true }
+pub const golden = Style { color: :yellow, bold: true }
+pub const urgent = Style { color: :red, bold: true }
+
+table color_of(person: Person) -> Color {
+  :mum    => :magenta
+  :dad    => :numbered(33)
+  :gran   => :green
+  :uncle  => :numbered(172)
+  :auntie => :cyan
+  :ben    => :red
+}
+
+pub fn of_person(person: Person) -> Style { Style { color: color_of(person), bold: true } }
+
+pub fn run(text: Str, style: Style = plain) -> Run { Run { text, style } }
+
+pub fn line(take runs: List<Run>) { ui.styled_text(runs, wraps: false) }
+
+pub fn passage(paragraphs: [Text]) {
+  ui.column(gap: 1, () => {
+    for paragraph in paragraphs { ui.text(paragraph) }
+  })
+}
+
+// Shows each key beside what it does.
+pub fn key_bar(keys: [(Str, Str)]) {
+  line(keys.flat_map(((key, action)) => [run(" {key} ", golden), run("{action} ")]))
+}
+
+// Where the notebook has someone at that time. It's marked if there's only their own word for it.
+pub fn whereabouts(notes: Notebook, person: Person, time: Time) -> Run {
+  (room, is_sure) = notes.whereabouts(person, time) else return run("·", faint)
+  if is_sure { run(room.title) } else { run("{room.title}?", Style { color: :yellow }) }
+}
