@@ -1,15 +1,25 @@
 // The state of the interface, and what the player can do to it. Nothing here draws.
 import ./afternoon { Time }
+import ./bookmark { Bookmark }
 import ./game { Game, Refusal }
 import ./generate
 import ./house { Direction }
 import ./mystery { Mystery }
+import ./notebook { Entry }
 import ./story
+
+pub type Page = house | notebook
+
+// A box over the page, which she reads and then closes.
+pub data Notice { title: Text, passage: List<Text> }
 
 pub type App {
   pub readonly number: u32,
   pub readonly game: Game,
   pub readonly passage: List<Text>,  // What has just happened in the house.
+  pub page: Page = :house,
+  pub place: Bookmark = Bookmark.new(),
+  pub notice: Notice? = none,
 }
 
 pub fn App.new(number: u32) -> App { App.for_case(number, generate.case_numbered(number)) }
@@ -38,6 +48,7 @@ pub fn App.ask(edit self, time: Time) {
     return
   }
 
+  @place.turn_to(answer[0])
   @passage = story.interview(person, time, answer)
 }
 
@@ -47,5 +58,20 @@ pub fn App.search(edit self) {
     return
   }
 
+  @place.turn_to(clue)
   @passage = story.search(@game.case, @game.room, clue)
+}
+
+pub fn App.entries_in_view(self) -> List<Entry> { @game.notes.in_square(@place.row, @place.time) }
+
+pub fn App.pick(edit self, index: Size) {
+  entries = @entries_in_view()
+  if entries.get(index) is some(entry) { @place.pick(entry) }
+}
+
+pub fn App.challenge(edit self) {
+  (a, b) = @place.take_pair() else return
+  outcome = @game.challenge(a, b)
+  (title, passage) = story.challenge(@game.case, outcome)
+  @notice = Notice { title, passage }
 }

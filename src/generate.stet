@@ -97,7 +97,7 @@ fn cover_stories(edit rng: Rng, actual: Afternoon, errands: [Errand]) -> List<Fi
   var fibs: List<Fib> = [Fib { person: actual.thief, time: actual.taken_at, cover, secret: none }]
   secrets = rng.sample(Secret.all, errands.size)
   for index, errand in errands {
-    covers = (hideouts(errands, errand.time) + other_rooms).filter(room => room != errand.room)
+    covers = (hideouts(errands, errand.time) + copy other_rooms).filter(room => room != errand.room)
     fibs.push(Fib {
       person: errand.person,
       time: errand.time,

@@ -1,22 +1,16 @@
 // The page on which she walks around: the map, the questions that she can ask, and the story.
 import extra/term_ui as ui
-import extra/tui { Frame, Key, Style }
+import extra/tui { Frame, Style }
 import ./afternoon { clock, time_count }
 import ./app { App }
 import ./game { Game }
-import ./house { Direction, Room, side }
+import ./house { Room, side }
+import ./keys
 import ./look
 
 // A room's size on the map, with its north and west walls.
 const room_width = 15
 const room_height = 4
-
-table arrow(direction: Direction) -> Key {
-  :north => :up
-  :south => :down
-  :west  => :left
-  :east  => :right
-}
 
 pub fn show(edit state: App) {
   ui.row(height: :fixed(side * room_height + 1), gap: 1, () => {
@@ -32,17 +26,18 @@ pub fn show(edit state: App) {
   })
 
   ui.panel(state.game.room.title, height: :fill, padding: (1, 0), () => look.passage(state.passage))
-  look.key_bar([("←↑↓→", "walk"), ("s", "search"), ("q", "quit")])
+  look.key_bar([
+    ("←↑↓→", "walk"),
+    ("1-6", "ask"),
+    ("s", "search"),
+    ("n", "notebook"),
+    ("q", "quit"),
+  ])
 
-  for direction in Direction.all {
-    if ui.is_pressed(arrow(direction)) { state.walk(direction) }
-  }
-
-  for time in 0..time_count {
-    if ui.is_pressed(:char(Char(u8('1' + time)))) { state.ask(time) }
-  }
-
-  if ui.is_pressed(:char('s')) { state.search() }
+  if keys.arrow() is some(direction) { state.walk(direction) }
+  if keys.digit(time_count) is some(time) { state.ask(time) }
+  if keys.letter('s') { state.search() }
+  if keys.letter('n') { state.page = :notebook }
 }
 
 fn draw_walls(edit frame: Frame) {

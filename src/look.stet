@@ -1,7 +1,7 @@
 // The colors and small parts that the pages share. Color is never the only sign of anything.
 import extra/term_ui as ui
 import extra/tui { Color, Run, Style }
-import ./afternoon { Person, Time }
+import ./afternoon { Person, Time, clock, time_count }
 import ./notebook { Notebook }
 
 pub const plain = Style {}
@@ -40,4 +40,21 @@ pub fn key_bar(keys: [(Str, Str)]) {
 pub fn whereabouts(notes: Notebook, person: Person, time: Time) -> Run {
   (room, is_sure) = notes.whereabouts(person, time) else return run("·", faint)
   if is_sure { run(room.title) } else { run("{room.title}?", Style { color: :yellow }) }
+}
+
+// The room for text in one square of a grid.
+pub const cell_width = 10
+
+// Draws one row of a grid that has a column for each time.
+pub fn grid_row(heading: Run, cell: fn(Time) -> List<Run>) {
+  ui.row(gap: 1, padding: (1, 0), () => {
+    ui.styled_text([heading], wraps: false, width: :fixed(12))
+    for time in 0..time_count {
+      ui.styled_text(cell(time), wraps: false, width: :fixed(cell_width))
+    }
+  })
+}
+
+pub fn time_headings() {
+  grid_row(run(""), time => [run(clock(time), Style { bold: true, underline: true })])
 }

@@ -1,5 +1,6 @@
 // The prose around the facts. A passage is a list of paragraphs.
 import ./afternoon { Person, Time, clock }
+import ./game { Challenge, minutes_for_mistake }
 import ./house { Room }
 import ./mystery { Fib, Mystery, Secret }
 import ./notebook { Entry }
@@ -105,7 +106,7 @@ table admission(secret: Secret) -> (Str, Str) {
   :magic        => ("rehearsing a magic trick for the party", "a sleeve stuffed with hankies")
 }
 
-pub fn confession(case: Mystery, fib: Fib) -> List<Text> {
+fn confession(case: Mystery, fib: Fib) -> List<Text> {
   name = fib.person.title
   caught =
     "{name} turns pink. \"All right, I wasn't in the {fib.cover.title} at {clock(fib.time)}.\""
@@ -117,4 +118,21 @@ pub fn confession(case: Mystery, fib: Fib) -> List<Text> {
     caught,
     "\"I was alone in the {room.title}, {deed}!\" To prove it, {name} shows you {evidence}. You promise not to tell.",
   ]
+}
+
+// Returns a title, and what happens.
+pub fn challenge(case: Mystery, outcome: Challenge) -> (Text, List<Text>) {
+  match outcome {
+    :succeeded([]) =>
+      ("Right again", ["Those can't both be true, and you've already caught that fib."])
+    :succeeded(caught) =>
+      ("Aha! Those can't both be true!", caught.flat_map(fib => confession(case, fib)))
+    :both_could_be_true => (
+      "Hmm, no",
+      [
+        "Those two notes could both be true. A mistake costs {minutes_for_mistake} minutes.",
+        "Look down one column. Is someone in two rooms at once? Is someone in a room where another note says they weren't?",
+      ],
+    )
+  }
 }

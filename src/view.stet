@@ -2,13 +2,31 @@
 import extra/term_ui as ui
 import ./app { App }
 import ./house_page
+import ./keys
 import ./look
+import ./notebook_page
 
 // This runs again after every key, so the state changes only inside a handler.
 pub fn show(edit state: App) {
   heading(state)
-  house_page.show(edit state)
-  if ui.is_pressed(:char('q')) { ui.quit() }
+  match state.page {
+    :house => house_page.show(edit state)
+    :notebook => notebook_page.show(edit state)
+  }
+
+  if keys.letter('q') { ui.quit() }
+  notice(edit state)
+}
+
+fn notice(edit state: App) {
+  shown = copy state.notice else return
+  ui.dialog("notice", shown.title, width: :fixed(74), gap: 1, () => {
+    look.passage(shown.passage)
+    look.key_bar([("Enter", "carry on")])
+    if ui.is_pressed(:enter) or ui.is_pressed(:escape) or ui.is_pressed(:char(' ')) {
+      state.notice = none
+    }
+  })
 }
 
 fn heading(state: App) {

@@ -12,12 +12,29 @@ pub fn names(people: [Person]) -> Text {
 
 pub fn written(fact: Fact) -> Text {
   match fact {
-    :was_in(person, room, time) => "{person.title} was in the {room.title} at {clock(time)}."
-    :only([], room, time) => "Nobody was in the {room.title} at {clock(time)}."
-    :only([person], room, time) => "{person.title} was alone in the {room.title} at {clock(time)}."
-    :only(people, room, time) => "Only {names(people)} were in the {room.title} at {clock(time)}."
-    :cake_there(time) => "The cake was still there at {clock(time)}."
-    :cake_gone(time) => "The cake had already gone at {clock(time)}."
+    :was_in(_, room, time) | :only(_, room, time) =>
+      "{gist(fact)} in the {room.title} at {clock(time)}."
+    :cake_there(time) | :cake_gone(time) => "{gist(fact)} at {clock(time)}."
+  }
+}
+
+// A shorter form, for under a heading that gives the room and the time.
+pub fn jotted(fact: Fact) -> Text {
+  match fact {
+    :was_in(_, _, _) | :only(_, _, _) => "{gist(fact)} in here."
+    :cake_there(_) | :cake_gone(_) => "{gist(fact)}."
+  }
+}
+
+fn gist(fact: Fact) -> Text {
+  match fact {
+    :was_in(person, _, _) => "{person.title} was"
+    :only([], _, _) => "Nobody was"
+    :only([person], _, _) => "{person.title} was alone"
+    :only(people, _, _) if people == Person.all => "Everyone was"
+    :only(people, _, _) => "Only {names(people)} were"
+    :cake_there(_) => "The cake was still there"
+    :cake_gone(_) => "The cake had already gone"
   }
 }
 

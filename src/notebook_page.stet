@@ -1,0 +1,125 @@
+// The notebook's page: a grid of rooms and times, the entries in one square, and the two that she
+// has picked for a challenge.
+import extra/term_ui as ui
+import extra/tui { Run, Style }
+import ./afternoon { Person, clock, family_size, time_count }
+import ./app { App }
+import ./bookmark
+import ./keys
+import ./look
+import ./notebook { Entry, Notebook, Row }
+import ./words
+
+// A square holds at most one entry from each relative, and one clue.
+const most_in_square = family_size + 1
+
+pub fn show(edit state: App) {
+  grid(state)
+  square(state)
+  picked(state.place.picked)
+  look.key_bar([
+    ("←↑↓→", "move"),
+    ("1-{most_in_square}", "pick a note"),
+    ("Enter", "challenge"),
+    ("n", "close"),
+  ])
+
+  if keys.arrow() is some(direction) { state.place.move(direction) }
+  if keys.digit(most_in_square) is some(index) { state.pick(index) }
+  if ui.is_pressed(:enter) { state.challenge() }
+  if keys.letter('n') or ui.is_pressed(:escape) { state.page = :house }
+}
+
+fn title(row: Row) -> Str {
+  match row {
+    :room(room) => room.title
+    :cake => "The cake"
+  }
+}
+
+fn grid(state: App) {
+  notes = state.game.notes
+  look.time_headings()
+  for row in bookmark.rows {
+    look.grid_row(
+      look.run(title(row), if row is :cake { look.golden } else { look.plain }),
+      time => {
+        marks = summary(notes, notes.in_square(row, time))
+        if (row, time) != (state.place.row, state.place.time) { return marks }
+        text = marks.map(mark => mark.text).join("").pad_end(look.cell_width)
+        [look.run(text, Style { reverse: true })]
+      },
+    )
+  }
+}
+
+// A square shows the initial of each person who is said to have been there, with a question mark
+// if there's only their own word for it.
+fn summary(notes: Notebook, entries: [Entry]) -> List<Run> {
+  if entries.is_empty() { return [look.run("·", look.faint)] }
+  standing = entries.filter(entry => not notes.crossed_out.has(entry))
+  if standing.is_empty() { return [look.run("fib", look.faint)] }
+  if standing[0].fact is :cake_there(_) { return [look.run("there", look.strong)] }
+  if standing[0].fact is :cake_gone(_) { return [look.run("GONE", look.urgent)] }
+
+  var marks = List<Run>()
+  for person in Person.all {
+    mentions = standing.filter(entry => entry.people().has(person))
+    if mentions.is_empty() { continue }
+    doubt = if mentions.any(entry => entry.is_sure()) { "" } else { "?" }
+    marks.push(look.run("{person.title[..1]}{doubt} ", look.of_person(person)))
+  }
+
+  if standing.any(entry => entry.people().is_empty()) { marks.push(look.run("empty")) }
+  if tui.row_width(marks) > look.cell_width {
+    for edit mark in marks { mark.text = mark.text.trim() }
+  }
+
+  marks
+}
+
+fn square(state: App) {
+  notes = state.game.notes
+  entries = state.entries_in_view()
+  rule("{title(state.place.row)} at {clock(state.place.time)}")
+  ui.column(height: :fill, padding: (1, 0), () => {
+    if entries.is_empty() {
+      ui.label("No notes yet. Ask around, and search the rooms.", style: look.faint)
+    }
+
+    for index, entry in entries {
+      is_fib = notes.crossed_out.has(entry)
+      remark = if is_fib { " (a fib!)" } else if entry.is_sure() { "" } else { " (or so they say)" }
+      look.line([
+        look.run(
+          "{index + 1} {if state.place.picked.has(entry) { "*" } else { " " }} ",
+          look.golden,
+        ),
+        look.run("{words.credit(entry.source)}: ", look.strong),
+        look.run(words.jotted(entry.fact), Style { strike: is_fib }),
+        look.run(remark, look.faint),
+      ])
+    }
+  })
+}
+
+fn picked(entries: [Entry]) {
+  rule(
+    if entries.size == 2 {
+      "If these can't both be true, press Enter"
+    } else {
+      "Pick two notes that can't both be true"
+    }
+  )
+  for slot in 0..2 {
+    text = if entries.get(slot) is some(entry) { words.written(entry.fact) } else { "..." }
+    look.line([look.run(" * ", look.golden), look.run(text)])
+  }
+}
+
+fn rule(heading: Str) {
+  ui.canvas(height: :fixed(1), (edit frame) => {
+    frame.put(0, 0, "─".repeat(frame.columns), look.faint)
+    frame.put(2, 0, " {heading} ", look.strong)
+  })
+}
