@@ -1,5 +1,5 @@
 // The state of the interface, and what the player can do to it. Nothing here draws.
-import ./afternoon { Time }
+import ./afternoon { Person, Time }
 import ./bookmark { Bookmark }
 import ./game { Game, Refusal }
 import ./generate
@@ -8,7 +8,7 @@ import ./mystery { Mystery }
 import ./notebook { Entry }
 import ./story
 
-pub type Page = house | notebook
+pub type Page = house | notebook | lineup(chosen: Person?) | ending(accused: Person)
 
 // A box over the page, which she reads and then closes.
 pub data Notice { title: Text, passage: List<Text> }
@@ -31,7 +31,7 @@ pub fn App.for_case(number: u32, case: Mystery) -> App {
 
 table excuse(refusal: Refusal) -> Str {
   :nobody_here => "There's nobody in here to ask."
-  :out_of_time => "There's no time for that, because the party is starting!"
+  :out_of_time => "There's no time for that, because the party is starting! Press a to name the thief."
 }
 
 pub fn App.walk(edit self, direction: Direction) {

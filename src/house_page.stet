@@ -31,6 +31,7 @@ pub fn show(edit state: App) {
     ("1-6", "ask"),
     ("s", "search"),
     ("n", "notebook"),
+    ("a", "accuse"),
     ("q", "quit"),
   ])
 
@@ -38,6 +39,7 @@ pub fn show(edit state: App) {
   if keys.digit(time_count) is some(time) { state.ask(time) }
   if keys.letter('s') { state.search() }
   if keys.letter('n') { state.page = :notebook }
+  if keys.letter('a') { state.page = :lineup(none) }
 }
 
 fn draw_walls(edit frame: Frame) {

@@ -42,6 +42,10 @@ pub fn Mystery.relative_in(self, room: Room) -> Person? {
   Person.all.first_where(person => @waiting_in[Int(person)] == room)
 }
 
+pub fn Mystery.fib_by(self, person: Person, time: Time) -> Fib? {
+  @fibs.first_where(fib => fib.person == person and fib.time == time)
+}
+
 pub spec fn Mystery.true_or_fibs(self, entries: [Entry]) -> Bool {
   every entry in entries {
     entry.fact.is_true_of(@actual) or any fib in @fibs { fib.entry() == entry }
@@ -52,9 +56,7 @@ pub spec fn Mystery.true_or_fibs(self, entries: [Entry]) -> Bool {
 pub fn Mystery.answer(self, person: Person, time: Time) -> List<Entry> {
   claim @true_or_fibs(result)
 
-  if @fibs.first_where(fib => fib.person == person and fib.time == time) is some(told) {
-    return [told.entry()]
-  }
+  if @fib_by(person, time) is some(told) { return [told.entry()] }
 
   entries_from(
     :said(person),

@@ -1,8 +1,8 @@
 // The prose around the facts. A passage is a list of paragraphs.
 import ./afternoon { Person, Time, clock }
-import ./game { Challenge, minutes_for_mistake }
+import ./game { Challenge, Game, minutes_for_mistake }
 import ./house { Room }
-import ./mystery { Fib, Mystery, Secret }
+import ./mystery { Fib, Motive, Mystery, Secret }
 import ./notebook { Entry }
 import ./words
 
@@ -132,6 +132,47 @@ pub fn challenge(case: Mystery, outcome: Challenge) -> (Text, List<Text>) {
       [
         "Those two notes could both be true. A mistake costs {minutes_for_mistake} minutes.",
         "Look down one column. Is someone in two rooms at once? Is someone in a room where another note says they weren't?",
+      ],
+    )
+  }
+}
+
+table reason(motive: Motive) -> Str {
+  :cat       => "The cat was after it. Then I put my thumb right through the top"
+  :spelling  => "The icing said GRANDAP. I tried to mend it, and now it says GRAPE"
+  :nibble    => "I only meant to taste one corner. Then I had to make the others match"
+  :sunshine  => "It was melting in the sun. I rushed it away, and it slid off the plate"
+  :sprinkles => "I wanted to add a few sprinkles, and the lid came off the jar"
+}
+
+// Returns a title, and what happens.
+pub fn ending(current: Game, accused: Person) -> (Text, List<Text>) {
+  case = current.case
+  thief = case.actual.thief
+  owning_up = "\"It was me,\" says {thief.title}. \"I took it at {clock(case.actual.taken_at)}. {reason(case.motive)}. So I hid it in the {case.hiding_place().title}. I'm sorry!\""
+  party = "Grandpa laughs until his hat falls off, and says it's his best cake ever."
+  match current.verdict(accused) {
+    :proved => (
+      "Case closed!",
+      [
+        "You read out your notes. Nobody else could have done it!",
+        owning_up,
+        "{party} The first slice goes to the detective.",
+      ],
+    )
+    :lucky_guess => {
+      others = words.names(current.notes.suspects().filter(person => person != thief))
+      (
+        "A good hunch!",
+        ["You're right, though your notes hadn't ruled out {others}.", owning_up, party],
+      )
+    }
+    :wrong => (
+      "Not this time",
+      [
+        "\"Me? Never!\" says {accused.title}. Then someone else gives a little cough.",
+        owning_up,
+        party,
       ],
     )
   }

@@ -1,6 +1,7 @@
 // What every page has around it.
 import extra/term_ui as ui
 import ./app { App }
+import ./ending_page
 import ./house_page
 import ./keys
 import ./look
@@ -12,6 +13,8 @@ pub fn show(edit state: App) {
   match state.page {
     :house => house_page.show(edit state)
     :notebook => notebook_page.show(edit state)
+    :lineup(chosen) => ending_page.lineup(edit state, chosen)
+    :ending(accused) => ending_page.ending(edit state, accused)
   }
 
   if keys.letter('q') { ui.quit() }

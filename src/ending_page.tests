@@ -1,0 +1,33 @@
+import ./screens { after, down, left, right, up }
+
+// She finds the cake, asks around, and follows the chain of fibs in her notebook.
+const gathered: Text = "s{down}3{down}s{right}3{up}{right}3{up}3{left}243"
+const solved: Text = "{gathered}n12\r\r{down.repeat(3)}12\r\r{down.repeat(3)}12\r\rn"
+
+test "the lineup shows what her notes say, and she can still back out" {
+  expect after("{gathered}a").contains("3 Gran       ·          ·          Hall?")
+  expect after("a6").contains("Was it Ben?")
+  expect after("a6a") == after("") and after("a\r") == after("a")
+}
+
+test "a case that's solved in full wins every star" {
+  screen = after("{solved}a6\r")
+  expect screen.contains("Case closed!") and screen.count("★") == 4
+  expect screen.contains("Ben          Playroom   Hall       Kitchen*")
+}
+
+test "a guess says who else it could have been" {
+  screen = after("{gathered}a6\r")
+  expect screen.contains("hadn't ruled out Gran, Uncle Ted and") and screen.count("★") == 2
+}
+
+test "naming the wrong person ends the case, with no second try" {
+  screen = after("a1\r")
+  expect screen.contains("Not this time") and screen.contains("says Ben") and screen.count("★") == 0
+  expect after("a1\ra6\r") == screen
+}
+
+test "the next case starts afresh" {
+  screen = after("sa1\rp")
+  expect screen.contains("Case 8") and screen.contains("Party in 60 minutes")
+}
