@@ -3,6 +3,7 @@ import ./afternoon { Person, Time }
 import ./bookmark { Bookmark }
 import ./game { Game, Refusal }
 import ./generate
+import ./hints
 import ./house { Direction }
 import ./mystery { Mystery }
 import ./notebook { Entry }
@@ -74,4 +75,11 @@ pub fn App.challenge(edit self) {
   outcome = @game.challenge(a, b)
   (title, passage) = story.challenge(@game.case, outcome)
   @notice = Notice { title, passage }
+}
+
+pub fn App.think(edit self) {
+  @notice = Notice {
+    title: "You chew your pencil",
+    passage: [story.thought(hints.next_step(@game))],
+  }
 }

@@ -126,3 +126,8 @@ pub fn can_both_be_true(a: Fact, b: Fact) -> Bool {
   both = [a, b]
   Person.all.any(person => could_have_taken(both, person))
 }
+
+// For facts that are all true, says whether they leave anyone a chance at that time.
+pub fn could_have_gone_at(facts: [Fact], time: Time) -> Bool {
+  Person.all.any(person => facts.all(fact => fact.allows_theft(person, time)))
+}

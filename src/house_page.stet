@@ -32,6 +32,7 @@ pub fn show(edit state: App) {
     ("s", "search"),
     ("n", "notebook"),
     ("a", "accuse"),
+    ("h", "hint"),
     ("q", "quit"),
   ])
 
@@ -40,6 +41,7 @@ pub fn show(edit state: App) {
   if keys.letter('s') { state.search() }
   if keys.letter('n') { state.page = :notebook }
   if keys.letter('a') { state.page = :lineup(none) }
+  if keys.letter('h') { state.think() }
 }
 
 fn draw_walls(edit frame: Frame) {

@@ -24,3 +24,8 @@ test "the map shows the crumbs as far as she has followed them" {
   expect after("").count(".·:·.") == 0 and after("s").count(".·:·.") == 2
   expect after("s{down}s{down}s").contains("[YOU]  CAKE!")
 }
+
+test "a hint is free, and follows the crumbs first" {
+  screen = after("sh")
+  expect screen.contains("Try searching the Study.") and screen.contains("Party in 58 minutes")
+}

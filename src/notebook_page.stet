@@ -21,12 +21,14 @@ pub fn show(edit state: App) {
     ("←↑↓→", "move"),
     ("1-{most_in_square}", "pick a note"),
     ("Enter", "challenge"),
+    ("h", "hint"),
     ("n", "close"),
   ])
 
   if keys.arrow() is some(direction) { state.place.move(direction) }
   if keys.digit(most_in_square) is some(index) { state.pick(index) }
   if ui.is_pressed(:enter) { state.challenge() }
+  if keys.letter('h') { state.think() }
   if keys.letter('n') or ui.is_pressed(:escape) { state.page = :house }
 }
 

@@ -1,6 +1,7 @@
 // The prose around the facts. A passage is a list of paragraphs.
 import ./afternoon { Person, Time, clock }
 import ./game { Challenge, Game, minutes_for_mistake }
+import ./hints { Hint }
 import ./house { Room }
 import ./mystery { Fib, Motive, Mystery, Secret }
 import ./notebook { Entry }
@@ -175,5 +176,16 @@ pub fn ending(current: Game, accused: Person) -> (Text, List<Text>) {
         party,
       ],
     )
+  }
+}
+
+pub fn thought(hint: Hint) -> Text {
+  match hint {
+    :compare(room, time) => "Something in your notebook about the {room.title} at {clock(time)} doesn't fit. Compare it with your other notes for {clock(time)}."
+    :follow_crumbs(room) => "Cakes leave crumbs. Try searching the {room.title}."
+    :ask(person, time) => "Where was {person.title} at {clock(time)}? You haven't asked yet."
+    :search(room) => "There might be a clue in the {room.title}."
+    :name_the_thief => "Your notes rule out all but one person. When did the cake go, and who could have been in the Kitchen then?"
+    :guess => "Grandpa is at the door. You'll have to trust your nose, and name someone."
   }
 }
