@@ -9,7 +9,7 @@ import ./mystery { Mystery }
 import ./notebook { Entry }
 import ./story
 
-pub type Page = house | notebook | lineup(chosen: Person?) | ending(accused: Person)
+pub type Page = welcome | house | notebook | lineup(chosen: Person?) | ending(accused: Person)
 
 // A box over the page, which she reads and then closes.
 pub data Notice { title: Text, passage: List<Text> }
@@ -18,9 +18,10 @@ pub type App {
   pub readonly number: u32,
   pub readonly game: Game,
   pub readonly passage: List<Text>,  // What has just happened in the house.
-  pub page: Page = :house,
+  pub page: Page = :welcome,
   pub place: Bookmark = Bookmark.new(),
   pub notice: Notice? = none,
+  pub is_confirming_quit: Bool = false,
 }
 
 pub fn App.new(number: u32) -> App { App.for_case(number, generate.case_numbered(number)) }

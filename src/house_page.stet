@@ -33,6 +33,7 @@ pub fn show(edit state: App) {
     ("n", "notebook"),
     ("a", "accuse"),
     ("h", "hint"),
+    ("?", "help"),
     ("q", "quit"),
   ])
 
@@ -42,6 +43,7 @@ pub fn show(edit state: App) {
   if keys.letter('n') { state.page = :notebook }
   if keys.letter('a') { state.page = :lineup(none) }
   if keys.letter('h') { state.think() }
+  if ui.is_pressed(:char('?')) { state.page = :welcome }
 }
 
 fn draw_walls(edit frame: Frame) {

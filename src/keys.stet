@@ -34,3 +34,7 @@ pub fn digit(count: Size) -> Size? {
 pub fn letter(lower: Char) -> Bool {
   ui.is_pressed(:char(lower)) or ui.is_pressed(:char(lower.upper_ascii()))
 }
+
+pub fn carry_on() -> Bool {
+  ui.is_pressed(:enter) or ui.is_pressed(:escape) or ui.is_pressed(:char(' '))
+}

@@ -9,10 +9,10 @@ pub const down = "\x1b[B"
 pub const right = "\x1b[C"
 pub const left = "\x1b[D"
 
-// Returns the text on the screen after these keys are typed in the sample case.
+// Returns the text on the screen after these keys are typed in the sample case, from its kitchen.
 pub fn after(keys: Str) -> Text {
   var state = App.for_case(7, samples.case()), session = ui.Session.new((80, 24))
-  session.send_keys(keys, uses_alt: false)
+  session.send_keys("\r{keys}", uses_alt: false)
   frame = session.render((edit provider) => with ui.View = edit provider { view.show(edit state) })
   frame.text()
 }

@@ -6,19 +6,56 @@ import ./house_page
 import ./keys
 import ./look
 import ./notebook_page
+import ./welcome_page
+
+// The size that the notebook's grid needs. With less, some of her evidence could be out of sight.
+const columns_needed = 80
+const rows_needed = 24
 
 // This runs again after every key, so the state changes only inside a handler.
 pub fn show(edit state: App) {
+  ui.with_size((columns, rows) => {
+    if columns < columns_needed or rows < rows_needed {
+      ui.text(
+        "Please make this window at least {columns_needed} by {rows_needed}, or press q to quit."
+      )
+      if keys.letter('q') { ui.quit() }
+    } else {
+      margins = ((columns - columns_needed) / 2, (rows - rows_needed) / 2)
+      ui.column(height: :fill, padding: margins, () => current_page(edit state))
+    }
+  })
+}
+
+fn current_page(edit state: App) {
   heading(state)
   match state.page {
+    :welcome => welcome_page.show(edit state)
     :house => house_page.show(edit state)
     :notebook => notebook_page.show(edit state)
     :lineup(chosen) => ending_page.lineup(edit state, chosen)
     :ending(accused) => ending_page.ending(edit state, accused)
   }
 
-  if keys.letter('q') { ui.quit() }
+  if keys.letter('q') {
+    if state.page is :ending(_) or state.game.notes.entries.is_empty() {
+      ui.quit()
+    } else {
+      state.is_confirming_quit = true
+    }
+  }
+
   notice(edit state)
+  if state.is_confirming_quit { confirm_quit(edit state) }
+}
+
+fn confirm_quit(edit state: App) {
+  ui.dialog("quit", "Give up the case?", gap: 1, () => {
+    ui.text("Your notebook won't be kept.")
+    look.key_bar([("y", "give up"), ("n", "keep going")])
+    if keys.letter('y') { ui.quit() }
+    if keys.letter('n') or keys.carry_on() { state.is_confirming_quit = false }
+  })
 }
 
 fn notice(edit state: App) {
@@ -26,9 +63,7 @@ fn notice(edit state: App) {
   ui.dialog("notice", shown.title, width: :fixed(74), gap: 1, () => {
     look.passage(shown.passage)
     look.key_bar([("Enter", "carry on")])
-    if ui.is_pressed(:enter) or ui.is_pressed(:escape) or ui.is_pressed(:char(' ')) {
-      state.notice = none
-    }
+    if keys.carry_on() { state.notice = none }
   })
 }
 

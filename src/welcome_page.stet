@@ -1,0 +1,62 @@
+// The first page, which sets the scene and gives the rules that her reasoning can rely on.
+import extra/term_ui as ui
+import ./app { App }
+import ./game { minutes_for_mistake, minutes_to_ask, minutes_to_search }
+import ./keys
+import ./look
+
+const cake = [
+  "    i  i  i",
+  "  __|__|__|__",
+  " |~~~~~~~~~~~|",
+  " |  ?  ?  ?  |",
+  "=+===========+=",
+]
+
+const rules = [
+  "The thief was in the Kitchen at 2:00, 2:30, 3:00, 3:30, 4:00 or 4:30.",
+  "Clues never lie, and nobody fibs about seeing someone else, or the cake.",
+  "Anyone who says they were ALONE might be fibbing, to hide a little secret.",
+  "Pick two notes that can't both be true, and a fibber will have to own up.",
+]
+
+pub fn show(edit state: App) {
+  ui.column(height: :fill, gap: 1, padding: (1, 1), () => {
+    ui.row(gap: 3, () => {
+      ui.column(width: :fixed(15), () => {
+        for line in cake { ui.label(line, style: look.golden) }
+      })
+
+      ui.column(width: :fill, () => look.passage([
+        "It's five o'clock. Grandpa's party starts in an hour, and his birthday cake has VANISHED!",
+        "Six relatives were home all afternoon. Luckily, you've just come in, and you have a brand new notebook.",
+      ]))
+    })
+
+    ui.column(() => {
+      ui.label("What every detective knows", style: look.strong)
+      for rule in rules { ui.label("• {rule}") }
+    })
+
+    ui.column(() => {
+      ui.label("What to do", style: look.strong)
+      instruction("←↑↓→", "Walk from room to room.")
+      instruction("s", "Search a room, and follow the crumbs ({minutes_to_search} minutes).")
+      instruction("1-6", "Ask someone where they were, and who they saw ({minutes_to_ask} minute).")
+      instruction(
+        "n",
+        "Open your notebook, and challenge a fib ({minutes_for_mistake} minutes if you're wrong).",
+      )
+      instruction("a", "Accuse the only person who could have done it. You get one try.")
+      instruction("h", "Get a hint. Thinking is free, so take as long as you like.")
+    })
+  })
+
+  look.key_bar([("Enter", "investigate"), ("?", "see this page again later"), ("q", "quit")])
+
+  if keys.carry_on() { state.page = :house }
+}
+
+fn instruction(key: Str, action: Str) {
+  look.line([look.run(key.pad_end(6), look.golden), look.run(action)])
+}
