@@ -97,7 +97,10 @@ fn cover_stories(edit rng: Rng, actual: Afternoon, errands: [Errand]) -> List<Fi
   var fibs: List<Fib> = [Fib { person: actual.thief, time: actual.taken_at, cover, secret: none }]
   secrets = rng.sample(Secret.all, errands.size)
   for index, errand in errands {
-    covers = (hideouts(errands, errand.time) + copy other_rooms).filter(room => room != errand.room)
+    // Two fibbers who named the same room would give each other away.
+    used = fibs.filter(fib => fib.time == errand.time).map(fib => fib.cover)
+    rooms = hideouts(errands, errand.time) + copy other_rooms
+    covers = rooms.filter(room => room != errand.room and not used.has(room))
     fibs.push(Fib {
       person: errand.person,
       time: errand.time,

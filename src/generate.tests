@@ -21,3 +21,8 @@ test "anyone can be the thief, at several times" {
   expect Set.of(cases.map(case => case.actual.thief)).size == 6
   expect Set.of(cases.map(case => case.actual.taken_at)).size == 4
 }
+
+test "no two fibbers name the same room at the same time" (number: u32) {
+  fibs = case_numbered(number).fibs
+  expect Set.of(fibs.map(fib => (fib.cover, fib.time))).size == fibs.size
+}

@@ -69,12 +69,12 @@ fn summary(notes: Notebook, entries: [Entry]) -> List<Run> {
     mentions = standing.filter(entry => entry.people().has(person))
     if mentions.is_empty() { continue }
     doubt = if mentions.any(entry => entry.is_sure()) { "" } else { "?" }
-    marks.push(look.run("{person.title[..1]}{doubt} ", look.of_person(person)))
+    marks.push(look.run("{person.title[..1]}{doubt}", look.of_person(person)))
   }
 
   if standing.any(entry => entry.people().is_empty()) { marks.push(look.run("empty")) }
-  if tui.row_width(marks) > look.cell_width {
-    for edit mark in marks { mark.text = mark.text.trim() }
+  if tui.row_width(marks) + marks.size - 1 <= look.cell_width {
+    for edit mark in marks[1..] { mark.text.insert(0, " ") }
   }
 
   marks

@@ -1,4 +1,10 @@
+import random
+import ./afternoon { Person }
+import ./facts { can_both_be_true }
+import ./house { Direction, Room }
 import ./screens { after }
+import ./solver
+import ./words
 
 fn render(edit session: ui.Session, edit state: App) -> Text {
   session.render((edit provider) => with ui.View = edit provider { show(edit state) }).text()
@@ -39,5 +45,55 @@ test "whatever she presses, nothing on the screen is cut off" (number: u32, choi
     session.send_event(events[choice % events.size])
     expect not render(edit session, edit state).contains("…")
     if session.has_quit() { break }
+  }
+}
+
+fn whole_screen(edit state: App) -> Text {
+  var session = ui.Session.new((80, 24))
+  screen = render(edit session, edit state)
+  expect not screen.contains("…")
+  screen
+}
+
+fn gather_everything(edit state: App) {
+  var rng = random.new(1)
+  while not Room.all.all(room => state.game.has_searched(room)) {
+    state.walk(Direction.all[rng.below(4)])
+    if state.game.has_searched(state.game.room) { continue }
+    for time in 0..6 { state.ask(time) }
+    _ = whole_screen(edit state)
+    state.search()
+    _ = whole_screen(edit state)
+  }
+
+  while solver.exposed_fibs(state.game.case, state.game.notes).first() is some(fib) {
+    against =
+      state.game.notes.entries.filter(entry => not can_both_be_true(entry.fact, fib.entry().fact))
+    state.place.pick(fib.entry())
+    state.place.pick(against[0])
+    state.challenge()
+    expect whole_screen(edit state).contains("{fib.person.title} turns pink")
+    state.notice = none
+  }
+}
+
+test "every note in a full notebook can be read and picked, and each ending fits" (number: u32) {
+  set_time_limit(120s)
+  var state = App.new(number)
+  state.page = :house
+  gather_everything(edit state)
+
+  state.page = :notebook
+  for entry in copy state.game.notes.entries {
+    state.place.turn_to(entry)
+    expect state.entries_in_view().size <= 7
+    expect whole_screen(edit state)
+      .contains("{words.credit(entry.source)}: {words.jotted(entry.fact)}")
+  }
+
+  for person in Person.all {
+    state.page = :ending(person)
+    expect whole_screen(edit state).contains("Case closed!")
+      == (person == state.game.case.actual.thief)
   }
 }

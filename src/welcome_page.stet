@@ -14,7 +14,7 @@ const cake = [
 ]
 
 const rules = [
-  "The thief was in the Kitchen at 2:00, 2:30, 3:00, 3:30, 4:00 or 4:30.",
+  "The cake was taken from the Kitchen at 2:00, 2:30, 3:00, 3:30, 4:00 or 4:30.",
   "Clues never lie, and nobody fibs about seeing someone else, or the cake.",
   "Anyone who says they were ALONE might be fibbing, to hide a little secret.",
   "Pick two notes that can't both be true, and a fibber will have to own up.",
