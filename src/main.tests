@@ -19,6 +19,19 @@ test "q quits, and the terminal is put back" {
   expect Stdout.out.contains("crumbs")
 }
 
+test "--case chooses the case" {
+  run_as_written()
+  Env.arguments = ["--case", "4294967295"]
+  Stdin.after(1s, "q")
+  expect main() == 0 and Stdout.out.contains("Case 4294967295")
+}
+
+test "a case number that's out of range is refused" {
+  run_as_written()
+  Env.arguments = ["--case", each("-1", "4294967296", "cake")]
+  expect main() == 2
+}
+
 test "Ctrl-C isn't a success" {
   run_as_written()
   Stdin.after(1s, "\x03")

@@ -52,9 +52,17 @@ pub spec fn Mystery.true_or_fibs(self, entries: [Entry]) -> Bool {
   }
 }
 
+spec fn Mystery.is_honest(self, speaker: Person, entry: Entry) -> Bool {
+  entry.fact.is_true_of(@actual) and witness.could_see(@plan, @actual, speaker, entry.fact)
+}
+
 // The answer to "Where were you at that time, and who did you see?"
 pub fn Mystery.answer(self, person: Person, time: Time) -> List<Entry> {
   claim @true_or_fibs(result)
+  claim every entry in result { entry.source == :said(person) }
+  claim if @fib_by(person, time) is none {
+    every entry in result { @is_honest(person, entry) }
+  }
 
   if @fib_by(person, time) is some(told) { return [told.entry()] }
 
@@ -85,7 +93,7 @@ pub fn Mystery.clue(self, room: Room) -> Entry {
 // happened, but the thief doesn't.
 pub fn Mystery.own_up(self, fib: Fib, edit notes: Notebook) {
   claim every entry in notes.entries {
-    (old notes).entries.has(entry) or entry.fact.is_true_of(@actual)
+    (old notes).entries.has(entry) or @is_honest(fib.person, entry)
   }
 
   notes.cross_out(fib.entry())

@@ -31,8 +31,11 @@ fn gist(fact: Fact) -> Text {
     :was_in(person, _, _) => "{person.title} was"
     :only([], _, _) => "Nobody was"
     :only([person], _, _) => "{person.title} was alone"
-    :only(people, _, _) if people == Person.all => "Everyone was"
-    :only(people, _, _) => "Only {names(people)} were"
+    :only(people, _, _) => match Person.all.filter(person => not people.has(person)) {
+      [] => "Everyone was"
+      [absent] => "Everyone but {absent.title} was"
+      else => "Only {names(people)} were"
+    }
     :cake_there(_) => "The cake was still there"
     :cake_gone(_) => "The cake had already gone"
   }

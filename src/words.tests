@@ -15,3 +15,9 @@ test "a relative speaks in the first person" {
     == "At 2:30 I was in the Kitchen with Mum, and nobody else. The cake was still on the table."
   expect spoken(:gran, case.answer(:gran, 2)) == "At 3:00 I was in the Hall, all by myself."
 }
+
+test "a crowd is described briefly enough for the notebook" {
+  expect jotted(:only([:mum, :dad, :gran, :uncle, :auntie], :bedroom, 5))
+    == "Everyone but Ben was in here."
+  expect jotted(:only(copy Person.all[..], :bedroom, 5)) == "Everyone was in here."
+}
