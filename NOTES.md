@@ -11,3 +11,14 @@
 4. Whatever my notebook marks as sure is true, so it never clears the thief.
 5. Every secret can be unlocked, and only someone who fibbed ever owns up.
 6. If I make no wrong challenges, I have time to ask and search everything before the party.
+
+## Other rules
+- Three or four relatives have a secret, and the thief may be one of them. The thief also fibs about the time of the theft, and when caught won't say where they really were.
+- Until someone confesses, at least three people are suspects and nothing contradicts the thief's alibi.
+- Nobody sees the thief in the Kitchen. Otherwise, a witness may glimpse one person through a door.
+- Anyone can reach any room between one half hour and the next.
+- The Kitchen's clue and the hidden cake, at the end of the crumbs, narrow the theft down to three times.
+- Walking, hints, right challenges, and repeating a question or a search take no time. A search can start with one minute left.
+- A fib that's crossed out stays in the notebook. Challenging it again succeeds, but unlocks nothing.
+- Any accusation ends the case and shows the real afternoon. There's a star each for naming the thief, proving it, finding the cake and unlocking every secret. The next case has the next number.
+- Quitting asks first if an unfinished case has any notes. In a window that's too small, the game waits.
