@@ -103,13 +103,7 @@ fn possible_rooms(facts: [Fact], person: Person) -> [Room; time_count]? {
   }
 
   var rooms = [Room.kitchen; time_count]
-  for time in 0..time_count {
-    invariant every t in 0..time {
-      every fact in facts { fact.allows(person, rooms[t], t) }
-    }
-
-    rooms[time] = try possible_room(facts, person, time)
-  }
+  for time in 0..time_count { rooms[time] = try possible_room(facts, person, time) }
 
   rooms
 }

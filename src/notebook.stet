@@ -47,13 +47,7 @@ pub fn Notebook.write(edit self, news: [Entry]) {
     @entries.has(entry) == ((old @entries).has(entry) or news.has(entry))
   }
 
-  for at, entry in news {
-    invariant every other: Entry {
-      @entries.has(other) == ((old @entries).has(other) or news[..at].has(other))
-    }
-
-    _ = @entries.push_unique(entry)
-  }
+  for entry in news { _ = @entries.push_unique(entry) }
 }
 
 pub fn Notebook.cross_out(edit self, entry: Entry) { @crossed_out.push(entry) }
