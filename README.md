@@ -31,7 +31,7 @@ Here Mum says that only she and Dad were in the Hall at 3:00, but Gran says that
 
 ## What's proved
 - A relative who isn't fibbing reports only true facts, about their own room or one that it has a door to.
-- A challenge succeeds exactly when there's no way the afternoon could have gone that makes both notes true. Only a fib in one of those two notes is owned up to, and a failed challenge leaves the notebook as it was.
+- A challenge succeeds exactly when there's no way the afternoon could have gone that makes both notes true. After a success, at least one of the two is crossed out. Nothing but a fib that was picked is ever crossed out, and a failed challenge leaves the notebook as it was.
 - Every sure note is true, so the sure notes never rule out the thief.
 - An accusation is judged proved exactly when the sure notes leave only that person, and wrong exactly when it isn't the thief.
 

@@ -107,6 +107,14 @@ pub fn Game.challenge(edit self, a: Entry, b: Entry) -> Challenge {
     }
   }
 
+  claim every entry in @notes.crossed_out {
+    (old @notes).crossed_out.has(entry)
+      or ((entry == a or entry == b) and any fib in @case.fibs { fib.entry() == entry })
+  }
+
+  // A contradiction is never left standing.
+  claim if result is :succeeded(_) { @notes.crossed_out.has(a) or @notes.crossed_out.has(b) }
+
   // Being right costs no time, and being wrong unlocks nothing.
   claim if result is :succeeded(_) {
     @minutes_left == old @minutes_left

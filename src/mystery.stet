@@ -96,6 +96,8 @@ pub fn Mystery.own_up(self, fib: Fib, edit notes: Notebook) {
     (old notes).entries.has(entry) or @is_honest(fib.person, entry)
   }
 
+  claim notes.crossed_out == (old notes).crossed_out + [fib.entry()]
+
   notes.cross_out(fib.entry())
   if fib.secret is none { return }
   truth = witness.account(@plan, @actual, fib.person, fib.time, none)
