@@ -21,4 +21,4 @@
 - Walking, hints, right challenges, and repeating a question or a search take no time. A search can start with one minute left.
 - A fib that's crossed out stays in the notebook. Challenging it again succeeds, but unlocks nothing.
 - Any accusation ends the case and shows the real afternoon. There's a star each for naming the thief, proving it, finding the cake and unlocking every secret. The next case has the next number.
-- Quitting asks first if an unfinished case has any notes. In a window that's too small, the game waits.
+- The q key asks first if an unfinished case has any notes, in a window of any size. Ctrl-C quits at once. In a window that's too small, the game waits.

@@ -16,15 +16,25 @@ const rows_needed = 24
 pub fn show(edit state: App) {
   ui.with_size((columns, rows) => {
     if columns < columns_needed or rows < rows_needed {
-      ui.text(
-        "Please make this window at least {columns_needed} by {rows_needed}, or press q to quit."
-      )
-      if keys.letter('q') { ui.quit() }
+      too_small(edit state)
     } else {
       margins = ((columns - columns_needed) / 2, (rows - rows_needed) / 2)
       ui.column(height: :fill, padding: margins, () => current_page(edit state))
     }
   })
+}
+
+// There may be no room for a dialog, so the question about quitting is plain text here.
+fn too_small(edit state: App) {
+  if state.is_confirming_quit {
+    ui.text("Give up the case, and lose your notebook? Press y or n.")
+    answer_quit(edit state)
+  } else {
+    ui.text(
+      "Please make this window at least {columns_needed} by {rows_needed}, or press q to quit."
+    )
+    offer_quit(edit state)
+  }
 }
 
 fn current_page(edit state: App) {
@@ -37,24 +47,30 @@ fn current_page(edit state: App) {
     :ending(accused) => ending_page.ending(edit state, accused)
   }
 
-  if keys.letter('q') {
-    if state.page is :ending(_) or state.game.notes.entries.is_empty() {
-      ui.quit()
-    } else {
-      state.is_confirming_quit = true
-    }
-  }
-
+  offer_quit(edit state)
   notice(edit state)
   if state.is_confirming_quit { confirm_quit(edit state) }
+}
+
+fn offer_quit(edit state: App) {
+  if not keys.letter('q') { return }
+  if state.page is :ending(_) or state.game.notes.entries.is_empty() {
+    ui.quit()
+  } else {
+    state.is_confirming_quit = true
+  }
+}
+
+fn answer_quit(edit state: App) {
+  if keys.letter('y') { ui.quit() }
+  if keys.letter('n') or keys.carry_on() { state.is_confirming_quit = false }
 }
 
 fn confirm_quit(edit state: App) {
   ui.dialog("quit", "Give up the case?", gap: 1, () => {
     ui.text("Your notebook won't be kept.")
     look.key_bar([("y", "give up"), ("n", "keep going")])
-    if keys.letter('y') { ui.quit() }
-    if keys.letter('n') or keys.carry_on() { state.is_confirming_quit = false }
+    answer_quit(edit state)
   })
 }
 

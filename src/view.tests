@@ -36,6 +36,43 @@ test "the game waits while the window is too small" {
   expect render(edit session, edit state).contains("Party in 60 minutes")
 }
 
+// She types `before` in a window of the right size, and then it shrinks.
+fn shrunk_after(before: Str, size: (Int, Int)) -> (ui.Session, App) {
+  var state = App.new(1), session = ui.Session.new((80, 24))
+  session.send_keys(before)
+  _ = render(edit session, edit state)
+  session.resize(size)
+  (session, state)
+}
+
+fn type_in(edit session: ui.Session, edit state: App, typed: Str) -> Text {
+  session.send_keys(typed)
+  render(edit session, edit state)
+}
+
+test "a small window asks before it throws her notes away" {
+  size = each((79, 24), (80, 23), (30, 3))
+  var (session, state) = shrunk_after(each("\rs", "\rsn", "\rsa", "\rs?", "\rsh"), size)
+  expect type_in(edit session, edit state, "q").contains("Give up") and not session.has_quit()
+  expect type_in(edit session, edit state, "qny").contains("80 by 24") and not session.has_quit()
+  expect state.game.has_searched(:kitchen)
+  _ = type_in(edit session, edit state, "qy")
+  expect session.has_quit()
+}
+
+test "a small window quits at once if there's nothing to lose" {
+  var (session, state) = shrunk_after(each("", "\r", "\rsa1\r"), (79, 24))
+  _ = type_in(edit session, edit state, "q")
+  expect session.has_quit()
+}
+
+test "the question about quitting stays while the window changes size" {
+  var (session, state) = shrunk_after("\rsq", (79, 24))
+  expect render(edit session, edit state).contains("Give up")
+  session.resize((80, 24))
+  expect render(edit session, edit state).contains("Give up") and not session.has_quit()
+}
+
 test "whatever she presses, nothing on the screen is cut off" (number: u32, choices: List<u8>) {
   set_time_limit(120s)
   var state = App.new(number), session = ui.Session.new((80, 24))
