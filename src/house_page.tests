@@ -1,4 +1,4 @@
-import ./screens { after, down, right, up }
+import ./screens { after, after_in, down, right, up }
 
 test "she starts in the kitchen, with an hour to go" {
   screen = after("")
@@ -18,6 +18,13 @@ test "a digit asks whoever is here about a time" {
   expect screen.contains("Party in 59 minutes")
   expect after("{right}{right}3").contains("3:00 ✓ Hall?")
   expect after("3").contains("There's nobody in here to ask.")
+}
+
+test "Dad, who hid the cake in case 12, doesn't pretend to wonder where it went" {
+  start = App.new(12)
+  expect start.game.case.actual.thief == :dad
+  screen = after_in(start, "{right}{up}6")
+  expect screen.contains("At 4:30 I was in the Kitchen") and screen.contains("had already gone.\"")
 }
 
 test "the map shows the crumbs as far as she has followed them" {

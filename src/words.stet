@@ -53,7 +53,8 @@ pub fn spoken(speaker: Person, answer: [Entry]) -> Text {
   answer.map(entry => sentence(speaker, entry.fact)).join(" ")
 }
 
-// A fib is worded just as the truth would be, so only the facts can give it away.
+// A fib is worded just as the truth would be, so only the facts can give it away. The thief speaks
+// these sentences too, so each has to say its fact and nothing more.
 fn sentence(speaker: Person, fact: Fact) -> Text {
   match fact {
     :only(people, room, time) => {
@@ -68,6 +69,6 @@ fn sentence(speaker: Person, fact: Fact) -> Text {
     }
     :was_in(person, room, _) => "Through the door I spotted {person.title} in the {room.title}."
     :cake_there(_) => "The cake was still on the table."
-    :cake_gone(_) => "The cake had already gone. I thought it was in the fridge!"
+    :cake_gone(_) => "The cake had already gone."
   }
 }
