@@ -3,7 +3,9 @@
 // whoever adds a sentence has to say here what a player would take it to mean.
 import ./afternoon { Person, Time }
 import ./facts { Fact }
+import ./hints { Hint }
 import ./house { Room }
+import ./notebook { Entry }
 
 pub const person_names: List<(Text, Person)> = [
   ("Mum", :mum),
@@ -120,4 +122,132 @@ pub fn note_under(heading: Str, text: Str) -> Fact {
   }
 
   note(text.replace("in here.", "in the {heading}."))
+}
+
+// Reads a line from the notebook's list, such as "Mum says: Ben was in here."
+pub fn entry_under(heading: Str, line: Str) -> Entry {
+  (credit, some(text)) = line.cut_text(": ") else panic("it has no source: {line}")
+  source = wording(credit)
+  fact = note_under(heading, text)
+  match source.form {
+    "WHERE clue" => Entry { source: :clue(source.rooms[0]), fact }
+    "WHO says" => Entry { source: :said(source.people[0]), fact }
+    "WHO admits" => Entry { source: :confessed(source.people[0]), fact }
+    else => panic("this isn't a source: {credit}")
+  }
+}
+
+// These say nothing about the afternoon, so they're safe for the thief to say.
+const small_talk = [
+  "Quickly, then, sweetheart.",
+  "Let me check my list.",
+  "Good question!",
+  "Yes, Inspector!",
+  "Do I need a lawyer?",
+  "This one's a piece of cake.",
+  "Let me think, dear.",
+  "Knit one, purl one...",
+  "What a sharp girl you are.",
+  "Well now, old bean.",
+  "Ho ho, a grilling!",
+  "I remember it like it was today.",
+  "Darling, how thrilling!",
+  "Picture the scene.",
+  "Oh, the drama!",
+  "Ugh. Fine.",
+  "Are you writing this down?",
+  "Little sisters are so nosy.",
+]
+
+// Returns who was asked, about when, and what they said.
+pub fn interview(passage: [Text]) -> (Person, Time, List<Fact>) {
+  [question, reply] = passage else panic("an interview is a question and a reply")
+  asked = wording(question)
+  expect asked.form == `You: "Where were you at WHEN, and who did you see?"`
+  (name, some(quote)) = reply.trim_suffix("\"").cut_text(": \"") else panic("nobody spoke: {reply}")
+  speaker = wording(name).people[0]
+  answer = small_talk.filter_map(opener => quote.strip_prefix("{opener} ")).first() else quote
+  (speaker, asked.times[0], speech(speaker, answer))
+}
+
+// How each room shows that someone was in it, and that nobody was.
+table signs(room: Room) -> (Str, Str) {
+  :kitchen  => ("The cat's dinner camera caught WHO's ankles at WHEN.", "The cat's dinner camera shows an empty room at WHEN.")
+  :hall     => ("A parcel slip is on the mat. WHO signed for it here at WHEN.", `A card from the postman says, "Looked in at WHEN. Nobody in the hall."`)
+  :lounge   => ("The karaoke machine recorded someone at WHEN. That sneeze is WHO's.", `The TV says, "Switched off at WHEN, because the room was empty."`)
+  :study    => ("The computer took a photo by mistake at WHEN. That's WHO's ear.", "The computer took a photo by mistake at WHEN. The whole room is empty.")
+  :bedroom  => ("The old baby monitor recorded a hiccup at WHEN. Only WHO hiccups like that.", "The old baby monitor saved a picture at WHEN. Nobody's in it but the cat.")
+  :playroom => (`Your toy robot never forgets a face. "BEEP. I SAW WHO AT WHEN."`, `Your toy robot was on guard. "BEEP. NO HUMANS AT WHEN. I WAS LONELY."`)
+  :laundry  => ("The washer was started at WHEN. The soapy thumbprint on its button is WHO's.", "The washer spat foam over the whole room at WHEN, and nobody got soapy.")
+  :garage   => ("The camera on a bike helmet was left on. At WHEN it filmed WHO's elbow.", "The burglar alarm checked the garage at WHEN, and found nobody at all.")
+  :garden   => ("The bird camera snapped a rare visitor at WHEN: the top of WHO's head.", "The sprinkler soaked the whole garden at WHEN, and nobody got wet.")
+}
+
+fn clue(room: Room, text: Str) -> Fact {
+  Wording { form, people, times, .. } = wording(text)
+  (somebody, nobody) = signs(room)
+  if form == somebody { return :was_in(people[0], room, times[0]) }
+  if form == nobody { return :only([], room, times[0]) }
+  match form {
+    "The cat's dinner camera shows the cake, safe at WHEN. After that it only shows fur." =>
+      :cake_there(times[0])
+    "The crumbs end at the picnic cooler, and inside is THE CAKE! The cooler's timer shows it has been shut since before WHEN." =>
+      :cake_gone(times[0])
+    else => panic("this says something that no fact does: {text}")
+  }
+}
+
+// Returns what a search of this room shows, and where any crumbs lead.
+pub fn search(room: Room, passage: [Text]) -> (Fact, Room?) {
+  if passage is [found] { return (clue(room, found), none) }
+  [found, more] = passage else panic("a search finds a clue, and perhaps crumbs")
+  crumbs = wording(more)
+  expect crumbs.form == "Chocolate crumbs! They lead to the WHERE."
+  (clue(room, found), crumbs.rooms[0])
+}
+
+// `person` wasn't in `denied` at `time`, and may say where they were alone instead.
+pub data Confession { person: Person, time: Time, denied: Room, alone_in: Room? }
+
+pub fn confession(passage: [Text]) -> Confession {
+  [first, second] = passage.map(paragraph => wording(paragraph)) else panic("it has two paragraphs")
+  expect first.form == `WHO turns pink. "All right, I wasn't in the WHERE at WHEN."`
+  if second.form != `"Where was I really? I... I'd rather not say." How very interesting.` {
+    expect second.form.starts_with(`"I was alone in the WHERE, `)
+    expect second.people == first.people and second.rooms.size == 1 and second.times.is_empty()
+  }
+
+  Confession {
+    person: first.people[0],
+    time: first.times[0],
+    denied: first.rooms[0],
+    alone_in: second.rooms.first(),
+  }
+}
+
+// Reads the thief's last speech, and returns who took the cake, when, and where they hid it.
+pub fn last_speech(text: Str) -> (Person, Time, Room) {
+  Wording { form, people, rooms, times } = wording(text)
+  expect form.starts_with(`"It was me," says WHO. "I took it at WHEN. `)
+  expect form.ends_with(` So I hid it in the WHERE. I'm sorry!"`)
+  expect people.size == 1 and rooms.size == 1 and times.size == 1
+  (people[0], times[0], rooms[0])
+}
+
+pub fn hint(text: Str) -> Hint {
+  Wording { form, people, rooms, times } = wording(text)
+  expect times.all(time => time == times[0])
+  match form {
+    "Something in your notebook about the WHERE at WHEN doesn't fit. Compare it with your other notes for WHEN." =>
+      :compare(rooms[0], times[0])
+    "Cakes leave crumbs. Try searching the WHERE." => :follow_crumbs(rooms[0])
+    "Where was WHO at WHEN? You haven't asked yet." => :ask(people[0], times[0])
+    "There might be a clue in the WHERE." => :search(rooms[0])
+    "Your notes rule out all but one person. When did the cake go, and who could have been in the WHERE then?" => {
+      expect rooms == [:kitchen]
+      :name_the_thief
+    }
+    "Grandpa is at the door. You'll have to trust your nose, and name someone." => :guess
+    else => panic("this isn't a hint: {text}")
+  }
 }
