@@ -6,7 +6,7 @@ import ./game { Game }
 import ./generate
 import ./house { Direction, Room }
 
-table back(direction: Direction) -> Direction {
+pub table back(direction: Direction) -> Direction {
   :north => :south
   :south => :north
   :west  => :east
@@ -27,7 +27,7 @@ fn tour(edit current: Game) {
   }
 }
 
-fn placements(fact: Fact) -> List<(Person, Room, Time)> {
+pub fn placements(fact: Fact) -> List<(Person, Room, Time)> {
   match fact {
     :was_in(person, room, time) => [(person, room, time)]
     :only(people, room, time) => people.map(person => (person, room, time))
@@ -43,12 +43,12 @@ fn denies(fact: Fact, person: Person, room: Room, time: Time) -> Bool {
   placements(fact).any(((who, place, at)) => who == person and at == time and place != room)
 }
 
-fn clash(a: Fact, b: Fact) -> Bool {
+pub fn clash(a: Fact, b: Fact) -> Bool {
   placements(a).any(((person, room, time)) => denies(b, person, room, time))
     or placements(b).any(((person, room, time)) => denies(a, person, room, time))
 }
 
-fn had_a_chance(known: [Fact], person: Person) -> Bool {
+pub fn had_a_chance(known: [Fact], person: Person) -> Bool {
   for time in 0..6 {
     is_ruled_out = known.any(fact => match fact {
       :cake_there(at) => time <= at

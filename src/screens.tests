@@ -18,3 +18,36 @@ pub fn after_in(take start: App, keys: Str) -> Text {
   frame = session.render((edit provider) => with ui.View = edit provider { view.show(edit state) })
   frame.text()
 }
+
+pub data Panel { title: Text, lines: List<Text> }
+
+// Finds the boxes with round corners, from the top of the screen down.
+pub fn panels(screen: Str) -> List<Panel> {
+  rows = screen.lines().map(line => line.char_list())
+  var found = List<Panel>()
+  for top, row in rows {
+    (some(first), some(last)) = (row.find('╭'), row.find('╮')) else continue
+    height = rows[top..].find_where(below => below.get(first) == '╰') else panic("it's cut off")
+    found.push(Panel {
+      title: columns(row, first + 1, last).replace("─", "").trim(),
+      lines: rows[top + 1..top + height].map(inside => columns(inside, first + 1, last)),
+    })
+  }
+
+  found
+}
+
+// Returns the text between two columns of a row, without the spaces around it.
+pub fn columns(row: [Char], from: Size, to: Size) -> Text {
+  var text = ""
+  for at in from..min(to, row.size) { text.push_char(row[at]) }
+  text.trim()
+}
+
+// Joins the lines that were wrapped.
+pub fn Panel.passage(self) -> List<Text> {
+  @lines
+    .split_where(line => line.is_empty())
+    .map(lines => lines.join(" "))
+    .filter(text => text != "")
+}
