@@ -1,13 +1,13 @@
 // Plays generated cases by the keys, knowing only what's on the screen. She keeps her own list of
 // what she has read, and reasons from that by the plain rules in playthrough.tests.
 import extra/term_ui as ui
-import ./afternoon { Person, Time }
+import ./afternoon { Afternoon, Person, Time }
 import ./app { App }
 import ./house { Direction, Room }
 import ./notebook { Entry }
-import ./playthrough { back, clash, had_a_chance }
+import ./playthrough { back, clash, had_a_chance, placements }
 import ./reader
-import ./screens { Panel, down, left, panels, right, up }
+import ./screens { Panel, columns, down, left, panels, right, up }
 import ./view
 
 type Detective {
@@ -52,16 +52,20 @@ fn Detective.investigate_room(edit self) {
 
   person = reader.wording(panels(@screen)[0].title).people.first() else return
   for time in 0..6 {
+    @check_ask_panel(person)
     @press("{time + 1}")
     (speaker, asked, told) = reader.interview(@story().passage())
     expect (speaker, asked) == (person, time)
     for fact in told { @heard.push(Entry { source: :said(speaker), fact }) }
   }
+
+  @check_ask_panel(person)
 }
 
 // Ends where she began. If she's eager, she challenges as soon as she can.
 fn Detective.tour(edit self, is_eager: Bool) {
   @investigate_room()
+  @check_grid_and_lineup()
   if is_eager { @challenge_all() }
   for direction in Direction.all {
     @press(arrow(direction))
@@ -101,8 +105,10 @@ fn Detective.pick(edit self, entry: Entry) {
   @press("{index + 1}")
 }
 
+fn Detective.standing(self) -> List<Entry> { @heard.filter(entry => not @taken_back.has(entry)) }
+
 fn Detective.next_clash(self) -> (Entry, Entry)? {
-  standing = @heard.filter(entry => not @taken_back.has(entry))
+  standing = @standing()
   for a in standing.filter(entry => not is_sure(entry)) {
     if standing.first_where(other => clash(a.fact, other.fact)) is some(b) { return (a, b) }
   }
@@ -128,6 +134,7 @@ fn Detective.challenge_all(edit self) {
     }
 
     @press("\rn")
+    @check_grid_and_lineup()
   }
 }
 
@@ -141,15 +148,172 @@ fn Detective.suspects(self) -> List<Person> {
   Person.all.filter(person => had_a_chance(known, person))
 }
 
-test "a child who only reads the screen wins every star in time" (number: u32, is_eager: Bool) {
+// She doesn't play by this. The checks below hold each mark on the screen against it, so that
+// what's shown as sure is true, and against her own list, so that nothing is added or left out.
+fn Detective.actual(self) -> Afternoon { @state.game.case.actual }
+
+// Splits a row of a grid into its heading and its six squares.
+fn cells(line: Str) -> (Text, List<Text>) {
+  row = line.char_list()
+  (columns(row, 0, 14), List.filled_by(6, time => columns(row, 14 + 11 * time, 25 + 11 * time)))
+}
+
+// Lists the rooms in which her standing notes put someone, and whether each note is sure.
+fn Detective.sightings(self, person: Person, time: Time) -> List<(Room, Bool)> {
+  @standing().flat_map(
+    entry => placements(entry.fact)
+      .filter(((who, _, at)) => who == person and at == time)
+      .map(((_, room, _)) => (room, is_sure(entry)))
+  )
+}
+
+fn Detective.check_whereabouts(self, shown: Str, person: Person, time: Time) {
+  said = reader.wording(shown)
+  known = @sightings(person, time)
+  match said.form {
+    "WHERE" => {
+      expect @actual().room_of(person, time) == said.rooms[0]
+      expect known.has((said.rooms[0], true))
+    }
+    "WHERE?" => expect known == [(said.rooms[0], false)]
+    else => expect shown == "·" and known.is_empty()
+  }
+}
+
+fn Detective.check_ask_panel(self, person: Person) {
+  for (when, time) in reader.time_names {
+    line = panels(@screen)[0].lines[time]
+    rest = line.strip_prefix("{time + 1}  {when} ") else panic("it's out of order: {line}")
+    @check_whereabouts(rest.trim_prefix("✓").trim(), person, time)
+    expect rest.starts_with("✓") == @heard.any(entry => {
+      entry.source == :said(person) and entry.fact is :only(_, _, at) and at == time
+    })
+  }
+}
+
+fn Detective.check_cake_square(self, shown: Str, time: Time) {
+  if shown == "there" { expect time < @actual().taken_at }
+  if shown == "GONE" { expect time > @actual().taken_at }
+  facts = @heard.map(entry => entry.fact)
+  expect shown
+    == if facts.has(:cake_there(time)) {
+      "there"
+    } else if facts.has(:cake_gone(time)) {
+      "GONE"
+    } else {
+      "·"
+    }
+}
+
+fn Detective.check_room_square(self, shown: Str, room: Room, time: Time) {
+  if shown.contains("empty") { expect @actual().people_in(room, time).is_empty() }
+
+  var expected = ""
+  for (name, person) in reader.person_names {
+    if shown.contains(name[..1]) and not shown.contains("{name[..1]}?") {
+      expect @actual().room_of(person, time) == room
+    }
+
+    known = @sightings(person, time)
+    if known.has((room, true)) {
+      expected.add(name[..1])
+    } else if known.has((room, false)) {
+      expected.add("{name[..1]}?")
+    }
+  }
+
+  if @heard.any(entry => entry.fact == :only([], room, time)) { expected.add("empty") }
+  had_fib =
+    @taken_back.any(entry => entry.fact is :only(_, place, at) and (place, at) == (room, time))
+  expect shown.replace(" ", "")
+    == if expected != "" { expected } else if had_fib { "fib" } else { "·" }
+}
+
+// Returns the rows under the times that head a grid.
+fn Detective.grid(self, count: Size) -> List<(Text, List<Text>)> {
+  lines = @screen.lines()
+  top = lines.find_where(line => cells(line).1 == reader.time_names.map(((when, _)) => when))
+    else panic("there's no grid")
+  lines[top + 1..top + 1 + count].map(line => cells(line))
+}
+
+fn Detective.check_grid_and_lineup(edit self) {
+  @press("n")
+  rows = @grid(10)
+  expect rows[0].0 == "The cake"
+  for time, shown in rows[0].1 { @check_cake_square(shown, time) }
+  for (name, room) in reader.room_names {
+    (heading, squares) = rows[Int(room) + 1]
+    expect heading == name
+    for time, shown in squares { @check_room_square(shown, room, time) }
+  }
+
+  @press("na")
+  for index, (heading, squares) in @grid(6) {
+    (name, person) = reader.person_names[index]
+    expect heading == "{index + 1} {name}"
+    for time, shown in squares { @check_whereabouts(shown, person, time) }
+  }
+
+  @press("a")
+}
+
+// Reads the whole notebook, square by square.
+fn Detective.check_lists(edit self) {
+  var listed = List<Entry>()
+  @press("n")
+  for row in 0..10 {
+    for time in 0..6 {
+      @turn_to(row, time)
+      for (entry, remark) in @listed() {
+        listed.push(entry)
+        if remark == "" { expect entry.fact.is_true_of(@actual()) }
+        expect remark
+          == if @taken_back.has(entry) {
+            "a fib!"
+          } else if is_sure(entry) {
+            ""
+          } else {
+            "or so they say"
+          }
+      }
+    }
+  }
+
+  expect listed.size == @heard.size and @heard.all(entry => listed.has(entry))
+  @press("n")
+}
+
+fn Detective.check_what_really_happened(self) {
+  for index, (heading, squares) in @grid(6) {
+    (name, person) = reader.person_names[index]
+    expect heading == name
+    for time, shown in squares {
+      has_fibbed = @taken_back.any(entry => {
+        entry.source == :said(person) and entry.fact is :only(_, _, at) and at == time
+      })
+
+      said = reader.wording(shown)
+      expect said.rooms == [@actual().room_of(person, time)]
+      expect said.form == if has_fibbed { "WHERE*" } else { "WHERE" }
+    }
+  }
+}
+
+test "the screen never misleads a child who reads it, and she wins every star" (
+  number: u32,
+  is_eager: Bool,
+) {
   set_time_limit(120s)
   var her = Detective.new(number)
   her.tour(is_eager)
+  if not is_eager { her.check_lists() }
   her.challenge_all()
+  if is_eager { her.check_lists() }
   expect her.visited.size == 9 and her.screen.contains("Party in 6 minutes")
   expect her.heard == her.state.game.notes.entries
 
-  actual = copy her.state.game.case.actual
+  actual = her.actual()
   for entry in her.heard {
     expect entry.fact.is_true_of(actual) != her.taken_back.has(entry)
   }
@@ -162,4 +326,5 @@ test "a child who only reads the screen wins every star in time" (number: u32, i
   expect her.story().title == "Case closed!" and her.screen.count("★") == 4
   (thief, taken_at, _) = reader.last_speech(her.story().passage()[1])
   expect (thief, taken_at) == (actual.thief, actual.taken_at)
+  her.check_what_really_happened()
 }
