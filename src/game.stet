@@ -3,7 +3,7 @@ import ./afternoon { Afternoon, Person, Time, family_size, time_count }
 import ./facts { can_both_be_true }
 import ./house { Direction, Room }
 import ./mystery { Fib, Mystery }
-import ./notebook { Entry, Notebook, sure_ones_are_true }
+import ./notebook { Entry, Notebook, Row, sure_ones_are_true }
 
 pub const hour = 60
 pub const minutes_to_ask = 1
@@ -33,6 +33,19 @@ pub type Game {
 pub proof fn notebook_can_be_trusted(current: Game) {
   claim sure_ones_are_true(current.notes.entries, current.case.actual)
   claim current.notes.suspects().has(current.case.actual.thief)
+}
+
+// Nor do its summaries, in the Ask panel, the lineup and the grid.
+pub proof fn summaries_can_be_trusted(current: Game, person: Person, row: Row, time: Time) {
+  claim if current.notes.whereabouts(person, time) is some((room, true)) {
+    current.case.actual.room_of(person, time) == room
+  }
+
+  claim every mark in current.notes.marks(row, time) {
+    mark.is_true_of(row, time, current.case.actual)
+  }
+
+  notebook_can_be_trusted(current)
 }
 
 pub fn Game.new(take case: Mystery) -> Game { Game { case, notes: Notebook.new() } }

@@ -84,6 +84,12 @@ pub fn Notebook.suspects(self) -> List<Person> {
 
 // Returns the room in which the entries that still stand put someone, and whether that's sure.
 pub fn Notebook.whereabouts(self, person: Person, time: Time) -> (Room, Bool)? {
+  claim if result is some((room, true)) {
+    every actual: Afternoon {
+      if sure_ones_are_true(@entries, actual) { actual.room_of(person, time) == room }
+    }
+  }
+
   var unsure: (Room, Bool)? = none
   for entry in @entries {
     (:room(room), at) = entry.square() else continue
@@ -93,4 +99,44 @@ pub fn Notebook.whereabouts(self, person: Person, time: Time) -> (Room, Bool)? {
   }
 
   unsure
+}
+
+// What a square of the grid shows. With `maybe`, there's only that person's own word for it.
+pub type Mark = surely(Person) | maybe(Person) | nobody | cake_there | cake_gone
+
+// What a mark tells her.
+pub spec fn Mark.is_true_of(self, row: Row, time: Time, actual: Afternoon) -> Bool {
+  match self {
+    :surely(person) => row == :room(actual.room_of(person, time))
+    :maybe(_) => true
+    :nobody => every person: Person { row != :room(actual.room_of(person, time)) }
+    :cake_there => time < actual.taken_at
+    :cake_gone => time > actual.taken_at
+  }
+}
+
+// Sums up the entries that still stand in one square.
+pub fn Notebook.marks(self, row: Row, time: Time) -> List<Mark> {
+  claim every actual: Afternoon {
+    if sure_ones_are_true(@entries, actual) {
+      every mark in result { mark.is_true_of(row, time, actual) }
+    }
+  }
+
+  standing = @in_square(row, time).filter(entry => not @crossed_out.has(entry))
+  first = standing.first() else return []
+  if first.fact is :cake_there(_) { return [:cake_there] }
+  if first.fact is :cake_gone(_) { return [:cake_gone] }
+
+  var marks = List<Mark>()
+  for person in Person.all {
+    mentions = standing.filter(entry => entry.people().has(person))
+    if mentions.is_empty() { continue }
+    marks.push(
+      if mentions.any(entry => entry.is_sure()) { :surely(person) } else { :maybe(person) }
+    )
+  }
+
+  if standing.any(entry => entry.people().is_empty()) { marks.push(:nobody) }
+  marks
 }

@@ -2,12 +2,12 @@
 // has picked for a challenge.
 import extra/term_ui as ui
 import extra/tui { Run, Style }
-import ./afternoon { Person, clock, family_size, time_count }
+import ./afternoon { Time, clock, family_size, time_count }
 import ./app { App }
 import ./bookmark
 import ./keys
 import ./look
-import ./notebook { Entry, Notebook, Row }
+import ./notebook { Entry, Mark, Notebook, Row }
 import ./words
 
 // A square holds at most one entry from each relative, and one clue.
@@ -46,7 +46,7 @@ fn grid(state: App) {
     look.grid_row(
       look.run(title(row), if row is :cake { look.golden } else { look.plain }),
       time => {
-        marks = summary(notes, notes.in_square(row, time))
+        marks = summary(notes, row, time)
         if (row, time) != (state.place.row, state.place.time) { return marks }
         text = marks.map(mark => mark.text).join("").pad_end(look.cell_width)
         [look.run(text, Style { reverse: true })]
@@ -55,24 +55,21 @@ fn grid(state: App) {
   }
 }
 
-// A square shows the initial of each person who is said to have been there, with a question mark
-// if there's only their own word for it.
-fn summary(notes: Notebook, entries: [Entry]) -> List<Run> {
-  if entries.is_empty() { return [look.run("·", look.faint)] }
-  standing = entries.filter(entry => not notes.crossed_out.has(entry))
-  if standing.is_empty() { return [look.run("fib", look.faint)] }
-  if standing[0].fact is :cake_there(_) { return [look.run("there", look.strong)] }
-  if standing[0].fact is :cake_gone(_) { return [look.run("GONE", look.urgent)] }
-
-  var marks = List<Run>()
-  for person in Person.all {
-    mentions = standing.filter(entry => entry.people().has(person))
-    if mentions.is_empty() { continue }
-    doubt = if mentions.any(entry => entry.is_sure()) { "" } else { "?" }
-    marks.push(look.run("{person.title[..1]}{doubt}", look.of_person(person)))
+fn drawn(mark: Mark) -> Run {
+  match mark {
+    :surely(person) => look.run(person.title[..1], look.of_person(person))
+    :maybe(person) => look.run("{person.title[..1]}?", look.of_person(person))
+    :nobody => look.run("empty")
+    :cake_there => look.run("there", look.strong)
+    :cake_gone => look.run("GONE", look.urgent)
   }
+}
 
-  if standing.any(entry => entry.people().is_empty()) { marks.push(look.run("empty")) }
+// The marks in a square have spaces between them, if there's room.
+fn summary(notes: Notebook, row: Row, time: Time) -> List<Run> {
+  if notes.in_square(row, time).is_empty() { return [look.run("·", look.faint)] }
+  var marks = notes.marks(row, time).map(drawn)
+  if marks.is_empty() { return [look.run("fib", look.faint)] }
   if tui.row_width(marks) + marks.size - 1 <= look.cell_width {
     for edit mark in marks[1..] { mark.text.insert(0, " ") }
   }
