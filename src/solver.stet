@@ -1,5 +1,5 @@
 // Checks a case, by gathering all the evidence that a detective could.
-import ./afternoon { Afternoon, Person, time_count }
+import ./afternoon { Afternoon, Person, Time, time_count }
 import ./facts { can_both_be_true }
 import ./house { Room }
 import ./mystery { Fib, Mystery }
@@ -36,11 +36,36 @@ pub fn all_evidence(case: Mystery) -> Notebook {
 // In a fair case, every fib is false and can be caught, and the evidence leaves only the thief.
 pub fn is_fair(case: Mystery) -> Bool {
   claim if result { points_only_to(all_evidence(case), case.actual.thief) }
+  claim if result { fibs_are_false(case) }
+  claim if result {
+    every fib in case.fibs { all_evidence(case).crossed_out.has(fib.entry()) }
+  }
 
   notes = all_evidence(case)
-  case.fibs.all(
-    fib => not fib.entry().fact.is_true_of(case.actual) and notes.crossed_out.has(fib.entry())
-  ) and notes.suspects() == [case.actual.thief]
+  case.fibs.all(fib => can_own_up(fib, case.actual) and notes.crossed_out.has(fib.entry()))
+    and notes.suspects() == [case.actual.thief]
+}
+
+// A fibber owns up with "I wasn't in that room", and one with a secret adds "I was alone". That's
+// more than "My story was false", and it has to be true as well.
+fn can_own_up(fib: Fib, actual: Afternoon) -> Bool {
+  room = actual.room_of(fib.person, fib.time)
+  room != fib.cover and (fib.secret is none or actual.people_in(room, fib.time) == [fib.person])
+}
+
+// Each fibber was really somewhere else, and had no company if it was for a secret.
+pub spec fn fibs_are_false(case: Mystery) -> Bool {
+  every fib in case.fibs {
+    not fib.entry().fact.is_true_of(case.actual)
+      and case.actual.room_of(fib.person, fib.time) != fib.cover
+      and (fib.secret is none or was_alone(fib.person, fib.time, case.actual))
+  }
+}
+
+spec fn was_alone(person: Person, time: Time, actual: Afternoon) -> Bool {
+  every other: Person {
+    other == person or actual.room_of(other, time) != actual.room_of(person, time)
+  }
 }
 
 pub spec fn points_only_to(notes: Notebook, thief: Person) -> Bool {

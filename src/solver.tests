@@ -26,3 +26,14 @@ test "a case is unfair if someone would own up to telling the truth" {
   case.fibs[2].cover = :study
   expect all_evidence(case).crossed_out.size == 4 and not is_fair(case)
 }
+
+test "a case is unfair if a confession would say more than is true" {
+  var in_company = samples.case()
+  in_company.fibs.push(Fib { person: :gran, time: 3, cover: :garden, secret: :nap })
+  expect all_evidence(in_company).crossed_out.size == 5 and not is_fair(in_company)
+
+  // Mum really was in the Kitchen at 2:30, though not alone.
+  var same_room = samples.case()
+  same_room.fibs.push(Fib { person: :mum, time: 1, cover: :kitchen, secret: none })
+  expect all_evidence(same_room).crossed_out.size == 5 and not is_fair(same_room)
+}
