@@ -29,6 +29,21 @@ pub type Game {
   // Nothing in the notebook is false, apart from the fibs.
   claim @case.true_or_fibs(@notes.entries)
 
+  // Her notebook has all of each answer, clue and confession that she has been given.
+  claim every person: Person {
+    every time: Time {
+      if @has_asked(person, time) { @notes.has_all(@case.answer(person, time)) }
+    }
+  }
+
+  claim every room: Room {
+    if @has_searched(room) { @notes.entries.has(@case.clue(room)) }
+  }
+
+  claim every fib in @case.fibs {
+    if @has_caught(fib) { @notes.has_all(@case.confession(fib)) }
+  }
+
 // The notebook never misleads her: what it marks as sure is true, and it never clears the thief.
 pub proof fn notebook_can_be_trusted(current: Game) {
   claim sure_ones_are_true(current.notes.entries, current.case.actual)
@@ -93,6 +108,21 @@ fn Game.pay_unless_repeated(edit self, minutes: Size, is_repeated: Bool) {
 
 // Asks the relative in this room about a time. Returns who that is, and their answer.
 pub fn Game.ask(edit self, time: Time) -> (Person, List<Entry>) {
+  claim fails == match @case.relative_in(@room) {
+    some(person) => old @minutes_left == 0 and not (old self).has_asked(person, time)
+    none => true
+  }
+
+  claim if fails { self == old self }
+
+  // She writes down the whole answer, and nothing else.
+  claim if succeeds {
+    @case.relative_in(@room) == result.0
+      and result.1 == @case.answer(result.0, time)
+      and @notes.is_union_of((old @notes).entries, result.1)
+      and @has_asked(result.0, time)
+  }
+
   person = @case.relative_in(@room) else fail Refusal.nobody_here
   @pay_unless_repeated(minutes_to_ask, @has_asked(person, time))
   answer = @case.answer(person, time)
@@ -101,6 +131,14 @@ pub fn Game.ask(edit self, time: Time) -> (Person, List<Entry>) {
 }
 
 pub fn Game.search(edit self) -> Entry {
+  claim fails == (old @minutes_left == 0 and not (old self).has_searched(@room))
+  claim if fails { self == old self }
+  claim if succeeds {
+    result == @case.clue(@room)
+      and @notes.is_union_of((old @notes).entries, [result])
+      and @has_searched(@room)
+  }
+
   @pay_unless_repeated(minutes_to_search, @has_searched(@room))
   clue = @case.clue(@room)
   @notes.write([clue])
@@ -128,6 +166,13 @@ pub fn Game.challenge(edit self, a: Entry, b: Entry) -> Challenge {
   // A contradiction is never left standing.
   claim if result is :succeeded(_) { @notes.crossed_out.has(a) or @notes.crossed_out.has(b) }
 
+  // Any fib that she pointed at is caught, whichever entry she sets against it.
+  claim if result is :succeeded(_) {
+    every fib in @case.fibs {
+      if fib.entry() == a or fib.entry() == b { @has_caught(fib) }
+    }
+  }
+
   // Being right costs no time, and being wrong unlocks nothing.
   claim if result is :succeeded(_) {
     @minutes_left == old @minutes_left
@@ -141,7 +186,25 @@ pub fn Game.challenge(edit self, a: Entry, b: Entry) -> Challenge {
   }
 
   fresh = @case.fibs.filter(fib => (fib.entry() == a or fib.entry() == b) and not @has_caught(fib))
-  for fib in fresh { @case.own_up(fib, edit @notes) }
+  for index, fib in fresh {
+    invariant @notes.has_all((old @notes).entries)
+    invariant every entry in @notes.entries {
+      (old @notes).entries.has(entry)
+        or (entry.source is :confessed(_) and entry.fact.is_true_of(@case.actual))
+    }
+
+    invariant every i in 0..index {
+      @notes.crossed_out.has(fresh[i].entry()) and @notes.has_all(@case.confession(fresh[i]))
+    }
+
+    invariant every entry in (old @notes).crossed_out { @notes.crossed_out.has(entry) }
+    invariant every entry in @notes.crossed_out {
+      (old @notes).crossed_out.has(entry) or any caught in fresh { caught.entry() == entry }
+    }
+
+    @case.own_up(fib, edit @notes)
+  }
+
   :succeeded(fresh)
 }
 

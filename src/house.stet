@@ -26,8 +26,10 @@ pub const side = 3
 // Doors beyond those that connect the house, so that there's more than one way around it.
 const spare_doors = 2
 
-// `plan` lists the rooms row by row, from the north-west corner.
-pub data House { plan: List<Room>, doors: List<(Room, Room)> }
+// The rooms row by row, from the north-west corner.
+pub type Plan = List<Room> where it.size == side * side and Room.all.all(room => it.has(room))
+
+pub data House { plan: Plan, doors: List<(Room, Room)> }
 
 pub fn House.generate(edit rng: Rng) -> House {
   var house = House { plan: rng.sample(Room.all, Room.all.size), doors: [] }

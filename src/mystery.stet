@@ -27,7 +27,7 @@ pub data Mystery {
   clue_times: List<Time>,  // For each room, the time that its clue is about.
   trail: List<Room>,  // The crumbs, from the kitchen to where the cake is hidden.
   waiting_in: List<Room>,  // For each person, where they are now. No two share a room.
-}
+} where clue_times.size == Room.all.size and not trail.is_empty() and waiting_in.size == family_size
 
 pub fn Mystery.hiding_place(self) -> Room {
   @trail.last() else panic("the trail starts in the kitchen")
@@ -58,8 +58,10 @@ spec fn Mystery.is_honest(self, speaker: Person, entry: Entry) -> Bool {
 
 // The answer to "Where were you at that time, and who did you see?"
 pub fn Mystery.answer(self, person: Person, time: Time) -> List<Entry> {
+  claim never panics
   claim @true_or_fibs(result)
-  claim every entry in result { entry.source == :said(person) }
+  claim not result.is_empty()
+  claim every entry in result { entry.source == :said(person) and entry.square().1 == time }
   claim if @fib_by(person, time) is none {
     every entry in result { @is_honest(person, entry) }
   }
@@ -74,7 +76,8 @@ pub fn Mystery.answer(self, person: Person, time: Time) -> List<Entry> {
 
 // A clue at either end of the trail is about the cake. The others say who was in their room.
 pub fn Mystery.clue(self, room: Room) -> Entry {
-  claim result.fact.is_true_of(@actual)
+  claim never panics
+  claim result.source == :clue(room) and result.fact.is_true_of(@actual)
 
   time = @clue_times[Int(room)]
   is_about_cake = room == :kitchen or room == @hiding_place()
@@ -89,9 +92,22 @@ pub fn Mystery.clue(self, room: Room) -> Entry {
   Entry { source: :clue(room), fact }
 }
 
-// A fibber who is caught takes the fib back. One with a harmless secret also says what really
-// happened, but the thief doesn't.
+// A fibber with a harmless secret says what really happened, but the thief doesn't.
+pub fn Mystery.confession(self, fib: Fib) -> List<Entry> {
+  claim never panics
+  claim every entry in result {
+    entry.source == :confessed(fib.person) and @is_honest(fib.person, entry)
+  }
+
+  claim result.is_empty() == (fib.secret is none)
+
+  if fib.secret is none { return [] }
+  entries_from(:confessed(fib.person), witness.account(@plan, @actual, fib.person, fib.time, none))
+}
+
+// A fibber who is caught takes the fib back, and confesses.
 pub fn Mystery.own_up(self, fib: Fib, edit notes: Notebook) {
+  claim notes.is_union_of((old notes).entries, @confession(fib))
   claim every entry in notes.entries {
     (old notes).entries.has(entry) or @is_honest(fib.person, entry)
   }
@@ -99,9 +115,7 @@ pub fn Mystery.own_up(self, fib: Fib, edit notes: Notebook) {
   claim notes.crossed_out == (old notes).crossed_out + [fib.entry()]
 
   notes.cross_out(fib.entry())
-  if fib.secret is none { return }
-  truth = witness.account(@plan, @actual, fib.person, fib.time, none)
-  notes.write(entries_from(:confessed(fib.person), truth))
+  notes.write(@confession(fib))
 }
 
 fn entries_from(source: Source, told: [Fact]) -> List<Entry> {

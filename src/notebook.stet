@@ -42,10 +42,18 @@ pub type Notebook {
 
 pub fn Notebook.new() -> Notebook { Notebook {} }
 
-pub fn Notebook.write(edit self, news: [Entry]) {
-  claim every entry: Entry {
-    @entries.has(entry) == ((old @entries).has(entry) or news.has(entry))
+pub spec fn Notebook.has_all(self, wanted: [Entry]) -> Bool {
+  every entry in wanted { @entries.has(entry) }
+}
+
+pub spec fn Notebook.is_union_of(self, earlier: [Entry], news: [Entry]) -> Bool {
+  every entry: Entry {
+    @entries.has(entry) == (earlier.has(entry) or news.has(entry))
   }
+}
+
+pub fn Notebook.write(edit self, news: [Entry]) {
+  claim @is_union_of(old @entries, news)
 
   for entry in news { _ = @entries.push_unique(entry) }
 }
