@@ -7,6 +7,7 @@ import ./hints
 import ./house { Direction }
 import ./mystery { Mystery }
 import ./notebook { Entry }
+import ./solver
 import ./story
 
 pub type Page = welcome | house | notebook | lineup(chosen: Person?) | ending(accused: Person)
@@ -23,10 +24,14 @@ pub type App {
   pub notice: Notice? = none,
   pub is_confirming_quit: Bool = false,
 }
+  // Only a fair case is ever played.
+  claim solver.fibs_are_false(@game.case) and solver.is_solvable(@game.case)
 
 pub fn App.new(number: u32) -> App { App.for_case(number, generate.case_numbered(number)) }
 
 pub fn App.for_case(number: u32, case: Mystery) -> App {
+  proved require solver.fibs_are_false(case) and solver.is_solvable(case)
+
   current = Game.new(case)
   App { number, passage: story.arrival(case, current.room), game: current }
 }

@@ -4,6 +4,7 @@ import ./facts { can_both_be_true }
 import ./house { Direction, Room }
 import ./mystery { Fib, Mystery }
 import ./notebook { Entry, Notebook, Row, sure_ones_are_true }
+import ./solver
 
 pub const hour = 60
 pub const minutes_to_ask = 1
@@ -59,6 +60,27 @@ pub proof fn summaries_can_be_trusted(current: Game, person: Person, row: Row, t
   claim every mark in current.notes.marks(row, time) {
     mark.is_true_of(row, time, current.case.actual)
   }
+
+  notebook_can_be_trusted(current)
+}
+
+// If she has asked every question, searched every room and challenged each fib that her notes
+// contradict, in any order, then she has unlocked every secret and can prove who took the cake.
+pub proof fn thorough_detective_wins(current: Game) {
+  require solver.is_solvable(current.case)
+  require every room: Room { current.has_searched(room) }
+  require every person: Person {
+    every time: Time { current.has_asked(person, time) }
+  }
+
+  require every fib in current.case.fibs {
+    if solver.is_contradicted(fib, current.notes) { current.has_caught(fib) }
+  }
+
+  claim every fib in current.case.fibs { current.has_caught(fib) }
+  claim current.verdict(current.case.actual.thief) == :proved
+
+  prove solver.is_complete(current.case, current.notes)
 
   notebook_can_be_trusted(current)
 }

@@ -46,6 +46,10 @@ pub spec fn Notebook.has_all(self, wanted: [Entry]) -> Bool {
   every entry in wanted { @entries.has(entry) }
 }
 
+pub spec fn Notebook.includes(self, other: Notebook) -> Bool {
+  @has_all(other.entries) and every entry in other.crossed_out { @crossed_out.has(entry) }
+}
+
 pub spec fn Notebook.is_union_of(self, earlier: [Entry], news: [Entry]) -> Bool {
   every entry: Entry {
     @entries.has(entry) == (earlier.has(entry) or news.has(entry))

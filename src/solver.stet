@@ -1,12 +1,43 @@
 // Checks a case, by gathering all the evidence that a detective could.
 import ./afternoon { Afternoon, Person, Time, time_count }
-import ./facts { can_both_be_true }
+import ./facts { Fact, can_both_be_true }
 import ./house { Room }
 import ./mystery { Fib, Mystery }
 import ./notebook { Notebook, sure_ones_are_true }
 
+// Whether someone's notebook holds every clue and every answer.
+pub spec fn has_open_evidence(case: Mystery, notes: Notebook) -> Bool {
+  (every room: Room { notes.entries.has(case.clue(room)) }) and every person: Person {
+    every time: Time { notes.has_all(case.answer(person, time)) }
+  }
+}
+
+// Whether it also holds the confession to every fib that one of its entries contradicts.
+pub spec fn is_complete(case: Mystery, notes: Notebook) -> Bool {
+  has_open_evidence(case, notes) and every fib in case.fibs {
+    if is_contradicted(fib, notes) {
+      notes.crossed_out.has(fib.entry()) and notes.has_all(case.confession(fib))
+    }
+  }
+}
+
+// Whether a notebook holds this fib, and an entry that can't be true along with it.
+pub spec fn is_contradicted(fib: Fib, notes: Notebook) -> Bool {
+  notes.entries.has(fib.entry())
+    and any other in notes.entries { clash(fib.entry().fact, other.fact) }
+}
+
+pub spec fn clash(a: Fact, b: Fact) -> Bool {
+  every possible: Afternoon { not (a.is_true_of(possible) and b.is_true_of(possible)) }
+}
+
 // The notebook after every search and every question, but before any challenge.
 pub fn open_evidence(case: Mystery) -> Notebook {
+  claim result.crossed_out.is_empty()
+  claim every hers: Notebook {
+    if has_open_evidence(case, hers) { hers.has_all(result.entries) }
+  }
+
   var notes = Notebook.new()
   for room in Room.all { notes.write([case.clue(room)]) }
   for person in Person.all {
@@ -18,6 +49,13 @@ pub fn open_evidence(case: Mystery) -> Notebook {
 
 // Lists the fibs that still stand in the notebook, though another entry contradicts them.
 pub fn exposed_fibs(case: Mystery, notes: Notebook) -> List<Fib> {
+  claim every fib: Fib {
+    result.has(fib)
+      == (case.fibs.has(fib)
+        and is_contradicted(fib, notes)
+        and not notes.crossed_out.has(fib.entry()))
+  }
+
   case.fibs.filter(fib => {
     told = fib.entry()
     notes.entries.has(told)
@@ -28,15 +66,33 @@ pub fn exposed_fibs(case: Mystery, notes: Notebook) -> List<Fib> {
 
 // The notebook once there's nothing left to challenge either.
 pub fn all_evidence(case: Mystery) -> Notebook {
+  // The solver gets nothing that a detective couldn't, in whatever order she works.
+  claim every hers: Notebook {
+    if is_complete(case, hers) { hers.includes(result) }
+  }
+
   var notes = open_evidence(case)
-  while exposed_fibs(case, notes).first() is some(fib) { case.own_up(fib, edit notes) }
+  while exposed_fibs(case, notes).first() is some(fib) {
+    invariant every hers: Notebook {
+      if is_complete(case, hers) { hers.includes(notes) }
+    }
+
+    prove exposed_fibs(case, notes).has(fib)
+    prove case.fibs.has(fib) and is_contradicted(fib, notes)
+    prove every hers: Notebook {
+      if hers.includes(notes) { is_contradicted(fib, hers) }
+    }
+
+    case.own_up(fib, edit notes)
+  }
+
   notes
 }
 
 // In a fair case, every fib is false and can be caught, and the evidence leaves only the thief.
 pub fn is_fair(case: Mystery) -> Bool {
   claim if result { points_only_to(all_evidence(case), case.actual.thief) }
-  claim if result { fibs_are_false(case) }
+  claim if result { fibs_are_false(case) and is_solvable(case) }
   claim if result {
     every fib in case.fibs { all_evidence(case).crossed_out.has(fib.entry()) }
   }
@@ -44,6 +100,18 @@ pub fn is_fair(case: Mystery) -> Bool {
   notes = all_evidence(case)
   case.fibs.all(fib => can_own_up(fib, case.actual) and notes.crossed_out.has(fib.entry()))
     and notes.suspects() == [case.actual.thief]
+}
+
+// Any complete notebook, and not just the solver's, has caught every fib and clears everyone but
+// the thief.
+pub spec fn is_solvable(case: Mystery) -> Bool {
+  every hers: Notebook {
+    if is_complete(case, hers) {
+      (every fib in case.fibs { hers.crossed_out.has(fib.entry()) }) and every possible: Afternoon {
+        if sure_ones_are_true(hers.entries, possible) { possible.thief == case.actual.thief }
+      }
+    }
+  }
 }
 
 // A fibber owns up with "I wasn't in that room", and one with a secret adds "I was alone". That's
