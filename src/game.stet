@@ -5,6 +5,7 @@ import ./house { Direction, Room }
 import ./mystery { Fib, Mystery }
 import ./notebook { Entry, Notebook, Row, sure_ones_are_true }
 import ./solver
+import ./to_do
 
 pub const hour = 60
 pub const minutes_to_ask = 1
@@ -26,7 +27,15 @@ pub type Game {
   pub readonly notes: Notebook,
   pub readonly room: Room = :kitchen,
   pub readonly minutes_left: Size = hour,
+  has_made_mistake: ProofOnly<Bool> = proof_only(false),
 }
+  // Until she makes a wrong challenge, there's time for all that she hasn't done yet.
+  claim @has_made_mistake or @minutes_left > to_do.minutes_needed(@notes)
+  claim every method except [challenge] { @has_made_mistake == old @has_made_mistake }
+
+  // The case never changes under her, and no note is lost.
+  claim every method { @case == old @case and @notes.includes(old @notes) }
+
   // Nothing in the notebook is false, apart from the fibs.
   claim @case.true_or_fibs(@notes.entries)
 
@@ -85,7 +94,16 @@ pub proof fn thorough_detective_wins(current: Game) {
   notebook_can_be_trusted(current)
 }
 
-pub fn Game.new(take case: Mystery) -> Game { Game { case, notes: Notebook.new() } }
+// Only a wrong challenge can make her run out of time.
+pub proof fn there_is_time_for_everything(current: Game) {
+  claim current.has_made_mistake or current.minutes_left > 0
+}
+
+pub fn Game.new(take case: Mystery) -> Game {
+  claim not result.has_made_mistake
+
+  Game { case, notes: Notebook.new() }
+}
 
 // Returns false if there's no door that way.
 pub fn Game.walk(edit self, direction: Direction) -> Bool {
@@ -93,13 +111,9 @@ pub fn Game.walk(edit self, direction: Direction) -> Bool {
   true
 }
 
-pub fn Game.has_asked(self, person: Person, time: Time) -> Bool {
-  @notes.entries.any(entry => entry.source == :said(person) and entry.square().1 == time)
-}
+pub fn Game.has_asked(self, person: Person, time: Time) -> Bool { @notes.has_answer(person, time) }
 
-pub fn Game.has_searched(self, room: Room) -> Bool {
-  @notes.entries.any(entry => entry.source == :clue(room))
-}
+pub fn Game.has_searched(self, room: Room) -> Bool { @notes.has_clue(room) }
 
 // She knows of the crumbs in a room once she has searched it, or the room that they come from.
 pub fn Game.knows_of_crumbs(self, room: Room) -> Bool {
@@ -119,13 +133,13 @@ pub fn Game.secret_tally(self) -> (Int, Int) {
 }
 
 // Whatever she starts before the party, she may finish.
-fn Game.spend(edit self, minutes: Size) { @minutes_left = max(@minutes_left - minutes, 0) }
+fn spend(edit minutes_left: Size, minutes: Size) { minutes_left = max(minutes_left - minutes, 0) }
 
 // Hearing or seeing something again is free.
-fn Game.pay_unless_repeated(edit self, minutes: Size, is_repeated: Bool) {
+fn pay_unless_repeated(edit minutes_left: Size, minutes: Size, is_repeated: Bool) {
   if is_repeated { return }
-  if @minutes_left == 0 { fail Refusal.out_of_time }
-  @spend(minutes)
+  if minutes_left == 0 { fail Refusal.out_of_time }
+  spend(edit minutes_left, minutes)
 }
 
 // Asks the relative in this room about a time. Returns who that is, and their answer.
@@ -146,9 +160,10 @@ pub fn Game.ask(edit self, time: Time) -> (Person, List<Entry>) {
   }
 
   person = @case.relative_in(@room) else fail Refusal.nobody_here
-  @pay_unless_repeated(minutes_to_ask, @has_asked(person, time))
+  pay_unless_repeated(edit @minutes_left, minutes_to_ask, @has_asked(person, time))
   answer = @case.answer(person, time)
   @notes.write(answer)
+  proof to_do.question_is_done(old @notes, @notes, person, time)
   (person, answer)
 }
 
@@ -161,9 +176,10 @@ pub fn Game.search(edit self) -> Entry {
       and @has_searched(@room)
   }
 
-  @pay_unless_repeated(minutes_to_search, @has_searched(@room))
+  pay_unless_repeated(edit @minutes_left, minutes_to_search, @has_searched(@room))
   clue = @case.clue(@room)
   @notes.write([clue])
+  proof to_do.search_is_done(old @notes, @notes, @room)
   clue
 }
 
@@ -195,6 +211,8 @@ pub fn Game.challenge(edit self, a: Entry, b: Entry) -> Challenge {
     }
   }
 
+  claim @has_made_mistake == (old @has_made_mistake or result is :both_could_be_true)
+
   // Being right costs no time, and being wrong unlocks nothing.
   claim if result is :succeeded(_) {
     @minutes_left == old @minutes_left
@@ -203,7 +221,8 @@ pub fn Game.challenge(edit self, a: Entry, b: Entry) -> Challenge {
   }
 
   if can_both_be_true(a.fact, b.fact) {
-    @spend(minutes_for_mistake)
+    spend(edit @minutes_left, minutes_for_mistake)
+    @has_made_mistake = proof_only(true)
     return :both_could_be_true
   }
 
@@ -227,6 +246,7 @@ pub fn Game.challenge(edit self, a: Entry, b: Entry) -> Challenge {
     @case.own_up(fib, edit @notes)
   }
 
+  proof to_do.nothing_is_undone(old @notes, @notes)
   :succeeded(fresh)
 }
 

@@ -64,6 +64,14 @@ pub fn Notebook.write(edit self, news: [Entry]) {
 
 pub fn Notebook.cross_out(edit self, entry: Entry) { @crossed_out.push(entry) }
 
+pub fn Notebook.has_answer(self, person: Person, time: Time) -> Bool {
+  @entries.any(entry => entry.source == :said(person) and entry.square().1 == time)
+}
+
+pub fn Notebook.has_clue(self, room: Room) -> Bool {
+  @entries.any(entry => entry.source == :clue(room))
+}
+
 pub fn Notebook.in_square(self, row: Row, time: Time) -> List<Entry> {
   @entries.filter(entry => entry.square() == (row, time))
 }
