@@ -1,4 +1,4 @@
-import ./screens { after, down, left, right, up }
+import ./screens { after, after_in, down, left, right, up }
 
 // She finds the cake, asks around, and follows the chain of fibs in her notebook.
 const gathered: Text = "s{down}3{down}s{right}3{up}{right}3{up}3{left}243"
@@ -21,6 +21,15 @@ test "a guess says who else it could have been" {
   expect screen.contains("hadn't ruled out Gran, Uncle Ted and") and screen.count("★") == 2
 }
 
+test "each star is won by itself, and one secret isn't every secret" {
+  expect after("a6\r")
+    .contains("★ Named the thief   ☆ Proved it   ☆ Found the cake   ☆ Every secret")
+  expect after("{gathered}n12\r\rna1\r")
+    .contains("☆ Named the thief   ☆ Proved it   ★ Found the cake   ☆ Every secret")
+  expect after("{solved}a1\r")
+    .contains("☆ Named the thief   ☆ Proved it   ★ Found the cake   ★ Every secret")
+}
+
 test "naming the wrong person ends the case, with no second try" {
   screen = after("a1\r")
   expect screen.contains("Not this time") and screen.contains("says Ben") and screen.count("★") == 0
@@ -30,4 +39,5 @@ test "naming the wrong person ends the case, with no second try" {
 test "the next case starts afresh" {
   screen = after("sa1\rp")
   expect screen.contains("Case 8") and screen.contains("Party in 60 minutes")
+  expect after("sa1\rp\r") == after_in(App.new(8), "")
 }

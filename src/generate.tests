@@ -1,7 +1,9 @@
+import ./playthrough { clash, had_a_chance, placements }
+
 test "every number gives a case with several secrets, and always the same one" (number: u32) {
   case = case_numbered(number)
   expect case == case_numbered(number)
-  expect case.fibs.count(fib => fib.secret is not none) >= 3
+  expect case.fibs.count(fib => fib.secret is not none) is 3 | 4
   expect case.fibs.filter(fib => fib.secret is none).map(fib => (fib.person, fib.time))
     == [(case.actual.thief, case.actual.taken_at)]
 }
@@ -25,4 +27,43 @@ test "anyone can be the thief, at several times" {
 test "no two fibbers name the same room at the same time" (number: u32) {
   fibs = case_numbered(number).fibs
   expect Set.of(fibs.map(fib => (fib.cover, fib.time))).size == fibs.size
+}
+
+// A friend's copy may be newer than hers, so a change to the drafts shouldn't pass unnoticed.
+test "case 12 stays the same" {
+  case = case_numbered(12)
+  expect (case.actual.thief, case.actual.taken_at, case.motive) == (:dad, 4, :sunshine)
+  expect case.trail == [:kitchen, :laundry, :hall, :lounge]
+  expect case.waiting_in == [:garden, :hall, :lounge, :bedroom, :laundry, :study]
+}
+
+test "until someone confesses, there are three suspects and the thief's story holds" (number: u32) {
+  case = case_numbered(number)
+  notes = solver.open_evidence(case)
+  expect Person.all.count(person => had_a_chance(notes.sure_facts(), person)) >= 3
+
+  [alibi] = case.answer(case.actual.thief, case.actual.taken_at) else panic("a fib is one entry")
+  expect not notes.entries.any(entry => clash(entry.fact, alibi.fact))
+}
+
+test "no note, even a confession, puts anyone in the kitchen as the cake goes" (number: u32) {
+  case = case_numbered(number)
+  for entry in solver.all_evidence(case).entries {
+    for (_, room, time) in placements(entry.fact) {
+      expect (room, time) != (:kitchen, case.actual.taken_at)
+    }
+  }
+}
+
+test "the two clues about the cake leave three times" (number: u32) {
+  case = case_numbered(number)
+  :cake_there(seen) = case.clue(:kitchen).fact else panic("the kitchen's clue is about the cake")
+  :cake_gone(hidden) = case.clue(case.hiding_place()).fact else panic("so is the last one")
+  expect hidden - seen == 4 and seen < case.actual.taken_at < hidden
+}
+
+test "the thief sometimes has a harmless secret too" {
+  cases = List.filled_by(60, number => case_numbered(u32(number)))
+  with_secret = cases.count(case => case.fibs.count(fib => fib.person == case.actual.thief) == 2)
+  expect 0 < with_secret < 60
 }

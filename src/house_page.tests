@@ -1,4 +1,6 @@
-import ./screens { after, after_in, down, right, up }
+import ./house { Direction }
+import ./reader
+import ./screens { after, after_in, columns, down, right, up }
 
 test "she starts in the kitchen, with an hour to go" {
   screen = after("")
@@ -35,4 +37,23 @@ test "the map shows the crumbs as far as she has followed them" {
 test "a hint is free, and follows the crumbs first" {
   screen = after("sh")
   expect screen.contains("Try searching the Study.") and screen.contains("Party in 58 minutes")
+}
+
+test "the map shows each room, who is in it, and just the doors that she can use" (number: u32) {
+  start = App.new(number)
+  case = copy start.game.case
+  map = after_in(start, "").lines()[1..].map(line => line.char_list())
+  for index, room in case.plan.plan {
+    (x, y) = (index % 3 * 15, index / 3 * 4)
+    expect reader.wording(columns(map[y + 1], x + 2, x + 15)).rooms == [room]
+    expect reader.wording(columns(map[y + 2], x + 2, x + 15)).people
+      == reader.person_names
+        .map(((_, person)) => person)
+        .filter(person => case.waiting_in[Int(person)] == room)
+
+    gaps = [map[y][x + 7], map[y + 4][x + 7], map[y + 2][x], map[y + 2][x + 15]].map(c => c == ' ')
+    expect gaps == [Direction.north, :south, :west, :east].map(
+      way => case.plan.through_door(room, way) is not none
+    )
+  }
 }
