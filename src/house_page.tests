@@ -1,6 +1,6 @@
 import ./house { Direction }
 import ./reader
-import ./screens { after, after_in, columns, down, right, up }
+import ./screens { after, after_in, columns, down, left, right, up }
 
 test "she starts in the kitchen, with an hour to go" {
   screen = after("")
@@ -32,6 +32,13 @@ test "Dad, who hid the cake in case 12, doesn't pretend to wonder where it went"
 test "the map shows the crumbs as far as she has followed them" {
   expect after("").count(".·:·.") == 0 and after("s").count(".·:·.") == 2
   expect after("s{down}s{down}s").contains("[YOU]  CAKE!")
+}
+
+test "when the hour is up, she's told to name the thief" {
+  wasted = "s{right}3n{"1{up}{up}{left}{left}1\r\r{down}{down}{right}{right}".repeat(29)}n"
+  screen = after("{wasted}{each("s", "4")}")
+  expect screen.contains("Ding dong!") and screen.contains("There's no time for that")
+  expect after("{wasted}3").contains("At 3:00 I was in the Hall with Dad")
 }
 
 test "a hint is free, and follows the crumbs first" {

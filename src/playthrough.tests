@@ -1,9 +1,11 @@
 // Plays generated cases as a thorough child would, by rules of thumb that share no reasoning with
 // the game or its solver.
+import random
 import ./afternoon { Person, Time }
 import ./facts { Fact, can_both_be_true }
 import ./game { Game }
 import ./generate
+import ./hints
 import ./house { Direction, Room }
 
 pub table back(direction: Direction) -> Direction {
@@ -93,4 +95,83 @@ test "a thorough detective unlocks every secret and proves the case in time" (nu
     == [current.case.actual.thief]
   expect current.verdict(current.case.actual.thief) == :proved
   expect current.has_found_cake() and current.minutes_left == 6
+}
+
+// A hint has to be worth following, and to come from what she already knows.
+fn check_hint(current: Game) {
+  notes = current.notes
+  left = Person.all.filter(person => had_a_chance(notes.sure_facts(), person))
+  expect left == notes.suspects()
+  match hints.next_step(current) {
+    :compare(room, time) => expect notes.in_square(:room(room), time).any(entry => {
+      not notes.crossed_out.has(entry) and notes.entries.any(other => clash(entry.fact, other.fact))
+    })
+    :follow_crumbs(room) => {
+      expect room == :kitchen or current.knows_of_crumbs(room)
+      expect current.minutes_left > 0 and not current.has_searched(room)
+    }
+    :search(room) => expect current.minutes_left > 0 and not current.has_searched(room)
+    :ask(person, time) => expect current.minutes_left > 0 and not current.has_asked(person, time)
+    :name_the_thief => expect left == [current.case.actual.thief]
+    :guess => expect current.minutes_left == 0 and left.size > 1
+  }
+}
+
+// What the hour has been spent on. A job is a room, with the time that she asked about there, or
+// none for a search.
+type Timesheet { minutes_left: Int = 60, done: List<(Room, Time?)> = [] }
+
+// Returns false if the job is refused.
+fn Timesheet.start(edit self, job: (Room, Time?), minutes: Int) -> Bool {
+  if @done.has(job) { return true }
+  if @minutes_left <= 0 { return false }
+  @minutes_left -= minutes
+  @done.push(job)
+  true
+}
+
+test "a careless detective is charged the right time, and gets sound hints" (
+  number: u32,
+  seed: Int,
+) {
+  set_time_limit(120s)
+  var current = Game.new(generate.case_numbered(number))
+  var sheet = Timesheet {}
+  var rng = random.new(seed)
+  _ = current.search()
+  _ = sheet.start((:kitchen, none), 2)
+  for _ in 0..250 {
+    room = current.room
+    match rng.below(10) {
+      0..=3 => _ = current.walk(Direction.all[rng.below(4)])
+      4 => if sheet.start((room, none), 2) {
+        expect current.search() succeeds
+      } else {
+        expect current.search() fails :out_of_time
+      }
+      5..=8 => {
+        time: Time = rng.below(6)
+        if not current.case.waiting_in.has(room) {
+          expect current.ask(time) fails :nobody_here
+        } else if sheet.start((room, time), 1) {
+          expect current.ask(time) succeeds
+        } else {
+          expect current.ask(time) fails :out_of_time
+        }
+      }
+      else => {
+        // She sees a contradiction of the note that she picks if there is one, and else tries her
+        // luck.
+        entries = copy current.notes.entries
+        a = entries[rng.below(entries.size)]
+        b = entries.first_where(other => clash(a.fact, other.fact))
+          else entries[rng.below(entries.size)]
+        expect (current.challenge(a, b) is :succeeded(_)) == clash(a.fact, b.fact)
+        if not clash(a.fact, b.fact) { sheet.minutes_left -= 2 }
+      }
+    }
+
+    expect current.minutes_left == max(sheet.minutes_left, 0)
+    check_hint(current)
+  }
 }
