@@ -69,8 +69,6 @@ pub proof fn summaries_can_be_trusted(current: Game, person: Person, row: Row, t
   claim every mark in current.notes.marks(row, time) {
     mark.is_true_of(row, time, current.case.actual)
   }
-
-  notebook_can_be_trusted(current)
 }
 
 // If she has asked every question, searched every room and challenged each fib that her notes
@@ -228,7 +226,6 @@ pub fn Game.challenge(edit self, a: Entry, b: Entry) -> Challenge {
 
   fresh = @case.fibs.filter(fib => (fib.entry() == a or fib.entry() == b) and not @has_caught(fib))
   for index, fib in fresh {
-    invariant @notes.has_all((old @notes).entries)
     invariant every entry in @notes.entries {
       (old @notes).entries.has(entry)
         or (entry.source is :confessed(_) and entry.fact.is_true_of(@case.actual))
@@ -238,7 +235,6 @@ pub fn Game.challenge(edit self, a: Entry, b: Entry) -> Challenge {
       @notes.crossed_out.has(fresh[i].entry()) and @notes.has_all(@case.confession(fresh[i]))
     }
 
-    invariant every entry in (old @notes).crossed_out { @notes.crossed_out.has(entry) }
     invariant every entry in @notes.crossed_out {
       (old @notes).crossed_out.has(entry) or any caught in fresh { caught.entry() == entry }
     }

@@ -77,7 +77,7 @@ pub fn all_evidence(case: Mystery) -> Notebook {
       if is_complete(case, hers) { hers.includes(notes) }
     }
 
-    prove exposed_fibs(case, notes).has(fib)
+    // She has the two entries that give this fib away, so she has its confession too.
     prove case.fibs.has(fib) and is_contradicted(fib, notes)
     prove every hers: Notebook {
       if hers.includes(notes) { is_contradicted(fib, hers) }

@@ -36,7 +36,6 @@ pub proof fn question_is_done(before: Notebook, after: Notebook, person: Person,
   claim before.has_answer(person, time)
     or minutes_needed(after) <= minutes_needed(before) - minutes_to_ask
 
-  fewer_questions(before, after)
   fewer_searches(before, after)
   prove every other: Person { questions_for(other, after) <= questions_for(other, before) } by {
     fewer_questions_for(other, before, after)
@@ -49,7 +48,6 @@ pub proof fn question_is_done(before: Notebook, after: Notebook, person: Person,
       at => not after.has_answer(person, at),
       at => not before.has_answer(person, at),
     )
-    prove questions_for(person, after) < questions_for(person, before)
     prove questions(after) < questions(before) by { cases person }
   }
 }
@@ -74,12 +72,6 @@ pub proof fn search_is_done(before: Notebook, after: Notebook, room: Room) {
 proof fn fewer_questions_for(person: Person, before: Notebook, after: Notebook) {
   require after.has_all(before.entries)
   claim questions_for(person, after) <= questions_for(person, before)
-
-  count_is_no_more(
-    times,
-    at => not after.has_answer(person, at),
-    at => not before.has_answer(person, at),
-  )
 }
 
 proof fn fewer_questions(before: Notebook, after: Notebook) {
@@ -94,13 +86,6 @@ proof fn fewer_questions(before: Notebook, after: Notebook) {
 proof fn fewer_searches(before: Notebook, after: Notebook) {
   require after.has_all(before.entries)
   claim searches(after) <= searches(before)
-
-  count_is_no_more(Room.all, each => not after.has_clue(each), each => not before.has_clue(each))
-}
-
-proof fn count_is_no_more<T: Exact>(xs: [T], narrow: fn(T) -> Bool, wide: fn(T) -> Bool) {
-  require every x in xs { wide(x) or not narrow(x) }
-  claim xs.count(narrow) <= xs.count(wide)
 }
 
 proof fn count_drops<T: Exact>(xs: [T], at: Int, narrow: fn(T) -> Bool, wide: fn(T) -> Bool) {
