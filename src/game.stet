@@ -36,6 +36,9 @@ pub type Game {
   // The case never changes under her, and no note is lost.
   claim every method { @case == old @case and @notes.includes(old @notes) }
 
+  // Only a challenge crosses anything out.
+  claim every method except [challenge] { @notes.crossed_out == (old @notes).crossed_out }
+
   // Nothing in the notebook is false, apart from the fibs.
   claim @case.true_or_fibs(@notes.entries)
 
