@@ -11,6 +11,7 @@
 4. Whatever my notebook marks as sure is true, so it never clears the thief.
 5. Every secret can be unlocked, and only someone who fibbed ever owns up.
 6. If I make no wrong challenges, I have time to ask and search everything before the party.
+7. What I read says what its fact does, and no more. So nobody fibs about the cake, not even the thief in passing.
 
 ## Other rules
 - Three or four relatives have a secret, and the thief may be one of them. The thief also fibs about the time of the theft, and when caught won't say where they really were.
