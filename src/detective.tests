@@ -14,6 +14,7 @@ type Detective {
   state: App,
   session: ui.Session,
   screen: Text = "",
+  promised: List<reader.Evidence> = [],  // She believes only what the page of rules says she can.
   visited: List<Room> = [],
   heard: List<Entry> = [],
   taken_back: List<Entry> = [],
@@ -21,6 +22,8 @@ type Detective {
 
 fn Detective.new(number: u32) -> Detective {
   var her = Detective { state: App.new(number), session: ui.Session.new((80, 24)) }
+  her.press("")
+  her.promised = reader.promises(her.screen)
   her.press("\r")
   her
 }
@@ -109,7 +112,7 @@ fn Detective.standing(self) -> List<Entry> { @heard.filter(entry => not @taken_b
 
 fn Detective.next_clash(self) -> (Entry, Entry)? {
   standing = @standing()
-  for a in standing.filter(entry => not is_sure(entry)) {
+  for a in standing.filter(entry => not @believes(entry)) {
     if standing.first_where(other => clash(a.fact, other.fact)) is some(b) { return (a, b) }
   }
 
@@ -138,13 +141,10 @@ fn Detective.challenge_all(edit self) {
   }
 }
 
-// As the first page puts it, "Anyone who says they were ALONE might be fibbing."
-fn is_sure(entry: Entry) -> Bool {
-  not (entry.source is :said(_) and entry.fact is :only([_], _, _))
-}
+fn Detective.believes(self, entry: Entry) -> Bool { @promised.has(reader.kind_of(entry)) }
 
 fn Detective.suspects(self) -> List<Person> {
-  known = @heard.filter(entry => is_sure(entry)).map(entry => entry.fact)
+  known = @heard.filter(entry => @believes(entry)).map(entry => entry.fact)
   Person.all.filter(person => had_a_chance(known, person))
 }
 
@@ -163,7 +163,7 @@ fn Detective.sightings(self, person: Person, time: Time) -> List<(Room, Bool)> {
   @standing().flat_map(
     entry => placements(entry.fact)
       .filter(((who, _, at)) => who == person and at == time)
-      .map(((_, room, _)) => (room, is_sure(entry)))
+      .map(((_, room, _)) => (room, @believes(entry)))
   )
 }
 
@@ -271,7 +271,7 @@ fn Detective.check_lists(edit self) {
         expect remark
           == if @taken_back.has(entry) {
             "a fib!"
-          } else if is_sure(entry) {
+          } else if @believes(entry) {
             ""
           } else {
             "or so they say"

@@ -251,3 +251,35 @@ pub fn hint(text: Str) -> Hint {
     else => panic("this isn't a hint: {text}")
   }
 }
+
+// The kinds of thing that she can be told.
+pub type Evidence = clue | sighting | cake | own_word | confession
+
+pub fn kind_of(entry: Entry) -> Evidence {
+  match (entry.source, entry.fact) {
+    (:clue(_), _) => :clue
+    (:confessed(_), _) => :confession
+    (:said(_), :cake_there(_) | :cake_gone(_)) => :cake
+    (:said(_), :only([_], _, _)) => :own_word
+    (:said(_), _) => :sighting
+  }
+}
+
+// Reads the page of rules, and returns the kinds of evidence that it promises are true.
+pub fn promises(screen: Str) -> List<Evidence> {
+  screen.lines().filter_map(line => line.strip_prefix(" • ")).flat_map(rule => promised_by(rule))
+}
+
+fn promised_by(rule: Str) -> List<Evidence> {
+  match rule {
+    "Clues never lie, and nobody fibs about seeing someone else, or the cake." => [
+      :clue,
+      :sighting,
+      :cake,
+    ]
+    "The cake was taken from the Kitchen at 2:00, 2:30, 3:00, 3:30, 4:00 or 4:30."
+      | "Anyone who says they were ALONE might be fibbing, to hide a little secret."
+      | "Pick two notes that can't both be true, and a fibber will have to own up." => []
+    else => panic("this isn't a rule: {rule}")
+  }
+}
