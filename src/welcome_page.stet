@@ -18,6 +18,7 @@ const rules = [
   "Clues never lie, and nobody fibs about seeing someone else, or the cake.",
   "Anyone who says they were ALONE might be fibbing, to hide a little secret.",
   "Pick two notes that can't both be true, and a fibber will have to own up.",
+  "What a fibber owns up to is always true, even if they say they were alone.",
 ]
 
 pub fn show(edit state: App) {
