@@ -37,3 +37,16 @@ test "a case is unfair if a confession would say more than is true" {
   same_room.fibs.push(Fib { person: :mum, time: 1, cover: :kitchen, secret: none })
   expect all_evidence(same_room).crossed_out.size == 5 and not is_fair(same_room)
 }
+
+test "a case is unfair if she can't get into a room" {
+  var case = samples.case()
+  room = each(Room.all)
+  case.plan.doors.retain(((a, b)) => a != room and b != room)
+  expect not is_fair(case)
+}
+
+test "a case is unfair if there's a relative whom she can't ask" {
+  var case = samples.case()
+  case.waiting_in[Int(Person.ben)] = case.waiting_in[Int(Person.mum)]
+  expect not is_fair(case)
+}
