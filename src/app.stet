@@ -25,12 +25,12 @@ pub type App {
   pub is_confirming_quit: Bool = false,
 }
   // Only a fair case is ever played.
-  claim solver.fibs_are_false(@game.case) and solver.is_solvable(@game.case)
+  claim solver.is_fit_to_play(@game.case)
 
 pub fn App.new(number: u32) -> App { App.for_case(number, generate.case_numbered(number)) }
 
 pub fn App.for_case(number: u32, case: Mystery) -> App {
-  proved require solver.fibs_are_false(case) and solver.is_solvable(case)
+  proved require solver.is_fit_to_play(case)
 
   current = Game.new(case)
   App { number, passage: story.arrival(case, current.room), game: current }

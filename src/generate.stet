@@ -10,7 +10,7 @@ const other_rooms: List<Room> = Room.all.filter(room => room != :kitchen)
 // The same number always gives the same case.
 pub fn case_numbered(number: u32) -> Mystery {
   claim solver.is_fair(result)
-  claim solver.fibs_are_false(result) and solver.is_solvable(result)
+  claim solver.is_fit_to_play(result)
 
   var rng = random.new(number)
   loop {

@@ -84,3 +84,21 @@ pub fn House.through_door(self, room: Room, direction: Direction) -> Room? {
   other = try @beside(room, direction)
   if @has_door(room, other) { other } else { none }
 }
+
+// Whether someone in these rooms could never walk out of them.
+spec fn House.shuts_in(self, rooms: [Room]) -> Bool {
+  every room in rooms {
+    every direction: Direction {
+      if @through_door(room, direction) is some(next) { rooms.has(next) }
+    }
+  }
+}
+
+// Any room can be walked to from any other, since only the whole house shuts anyone in.
+pub spec fn House.is_connected(self) -> Bool {
+  every rooms: List<Room> {
+    if not rooms.is_empty() and @shuts_in(rooms) {
+      every room: Room { rooms.has(room) }
+    }
+  }
+}

@@ -92,7 +92,7 @@ pub fn all_evidence(case: Mystery) -> Notebook {
 // In a fair case, every fib is false and can be caught, and the evidence leaves only the thief.
 pub fn is_fair(case: Mystery) -> Bool {
   claim if result { points_only_to(all_evidence(case), case.actual.thief) }
-  claim if result { fibs_are_false(case) and is_solvable(case) }
+  claim if result { is_fit_to_play(case) }
   claim if result {
     every fib in case.fibs { all_evidence(case).crossed_out.has(fib.entry()) }
   }
@@ -100,6 +100,18 @@ pub fn is_fair(case: Mystery) -> Bool {
   notes = all_evidence(case)
   case.fibs.all(fib => can_own_up(fib, case.actual) and notes.crossed_out.has(fib.entry()))
     and notes.suspects() == [case.actual.thief]
+}
+
+// What has to hold of every case that's played.
+pub spec fn is_fit_to_play(case: Mystery) -> Bool {
+  is_within_reach(case) and fibs_are_false(case) and is_solvable(case)
+}
+
+// She can walk to every room, and each relative is the one who answers in some room.
+spec fn is_within_reach(case: Mystery) -> Bool {
+  case.plan.is_connected() and every person: Person {
+    any room: Room { case.relative_in(room) == person }
+  }
 }
 
 // Any complete notebook, and not just the solver's, has caught every fib and clears everyone but
@@ -122,7 +134,7 @@ fn can_own_up(fib: Fib, actual: Afternoon) -> Bool {
 }
 
 // Each fibber was really somewhere else, and had no company if it was for a secret.
-pub spec fn fibs_are_false(case: Mystery) -> Bool {
+spec fn fibs_are_false(case: Mystery) -> Bool {
   every fib in case.fibs {
     not fib.entry().fact.is_true_of(case.actual)
       and case.actual.room_of(fib.person, fib.time) != fib.cover
