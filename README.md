@@ -33,6 +33,7 @@ Here Mum says that only she and Dad were in the Hall at 3:00, but Gran says that
 These are about the facts in the game. None of them covers the words or the drawing that show a fact to you.
 
 - A relative who isn't fibbing reports only true facts, about their own room or one that it has a door to. Clues and confessions are true too.
+- A door always lets you through, and walking takes no time.
 - Asking or searching puts the whole answer or clue in the notebook, and nothing else. It's refused only if there's nobody to ask, or if it's new and the hour is up. No note is ever lost.
 - A challenge succeeds exactly when there's no way the afternoon could have gone that makes both notes true. After a success, at least one of the two is crossed out, and so is any fib that was picked, whose confession goes in the notebook. Nothing but a fib that was picked is ever crossed out, and a failed challenge leaves the notebook as it was.
 - Every sure note is true, so the sure notes never rule out the thief. So is whatever the notebook sums up as sure, for the grid, the Ask panel and the lineup. That those leave nothing out is only tested.
@@ -42,10 +43,11 @@ These are about the facts in the game. None of them covers the words or the draw
 ## What's checked for each case, before it's played
 A solver checks each random draft, and one that fails is thrown away. It's proved that, thanks to that check, this holds of every case that's played:
 
+- You can walk from any room to any other, and each relative is the one who answers in some room.
 - Every fib is false. The fibber was in another room, and one with a secret was alone there.
-- If you ask every question, search every room and challenge each fib that your notes contradict, in any order, then you catch every fib, and your notes leave only the thief. That you can walk to every room and find every relative is only tested.
+- If you ask every question, search every room and challenge each fib that your notes contradict, in any order, then you catch every fib, and your notes leave only the thief.
 
 ## What's only tested
 - **The words.** A separate reader turns them back into facts, and fails on a sentence that it doesn't know. It reads every note, clue and hint that could be worded, and each kind of answer for every person, room and time. In generated cases, it holds the interviews, searches, confessions and the thief's last speech against the real afternoon. Of a secret or a motive, it only checks that no other relative, room or time is named. It doesn't read the scenery or the page of rules.
 - **The screens.** Generated cases are played to the end by the keys, from what's on the screen alone. On the way, the grid, the notebook's lists, the Ask panel, the lineup and the ending's table are compared with the real afternoon, and with what she has read.
-- **The rest.** That a case is always found and needs its confessions, that every room and relative can be reached, what each action costs, the hints, the map, the stars, the keys and quitting. Generated cases are played both thoroughly and carelessly against a separate, plain model of the rules.
+- **The rest.** That a case is always found and needs its confessions, what each action costs, the hints, the map, the stars, the keys and quitting. Generated cases are played both thoroughly and carelessly against a separate, plain model of the rules.

@@ -102,3 +102,30 @@ pub spec fn House.is_connected(self) -> Bool {
     }
   }
 }
+
+pub fn House.can_be_toured(self) -> Bool {
+  claim if result { @is_connected() }
+
+  Room.all.all(start => {
+    reached = @rooms_reached_from(start)
+    Room.all.all(room => reached.has(room))
+  })
+}
+
+fn House.rooms_reached_from(self, start: Room) -> List<Room> {
+  claim every rooms: List<Room> {
+    if rooms.has(start) and @shuts_in(rooms) {
+      every room in result { rooms.has(room) }
+    }
+  }
+
+  var reached: List<Room> = [start]
+  for index in 0..Room.all.size {
+    room = reached.get(index) else break
+    for direction in Direction.all {
+      if @through_door(room, direction) is some(next) { _ = reached.push_unique(next) }
+    }
+  }
+
+  reached
+}

@@ -89,7 +89,8 @@ pub fn all_evidence(case: Mystery) -> Notebook {
   notes
 }
 
-// In a fair case, every fib is false and can be caught, and the evidence leaves only the thief.
+// In a fair case, every fib is false and can be caught, and the evidence that she can get to leaves
+// only the thief.
 pub fn is_fair(case: Mystery) -> Bool {
   claim if result { points_only_to(all_evidence(case), case.actual.thief) }
   claim if result { is_fit_to_play(case) }
@@ -100,6 +101,15 @@ pub fn is_fair(case: Mystery) -> Bool {
   notes = all_evidence(case)
   case.fibs.all(fib => can_own_up(fib, case.actual) and notes.crossed_out.has(fib.entry()))
     and notes.suspects() == [case.actual.thief]
+    and can_be_investigated(case)
+}
+
+// The solver takes every clue and answer without walking, but she has to go and get them.
+fn can_be_investigated(case: Mystery) -> Bool {
+  claim if result { is_within_reach(case) }
+
+  case.plan.can_be_toured()
+    and Person.all.all(person => case.relative_in(case.waiting_in[Int(person)]) == person)
 }
 
 // What has to hold of every case that's played.
