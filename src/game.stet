@@ -198,6 +198,19 @@ pub fn Game.challenge(edit self, a: Entry, b: Entry) -> Challenge {
     not (a.fact.is_true_of(possible) and b.fact.is_true_of(possible))
   }
 
+  // She hears each new confession, and her notebook gains nothing but those.
+  claim if result is :succeeded(caught) {
+    every fib in @case.fibs {
+      caught.has(fib) == (@has_caught(fib) and not (old self).has_caught(fib))
+    }
+  }
+
+  claim if result is :succeeded(caught) {
+    every entry in @notes.entries {
+      (old @notes).entries.has(entry) or any fib in caught { @case.confession(fib).has(entry) }
+    }
+  }
+
   // Only a fib that she pointed at is owned up to.
   claim if result is :succeeded(caught) {
     every fib in caught {
@@ -240,6 +253,10 @@ pub fn Game.challenge(edit self, a: Entry, b: Entry) -> Challenge {
     invariant every entry in @notes.entries {
       (old @notes).entries.has(entry)
         or (entry.source is :confessed(_) and entry.fact.is_true_of(@case.actual))
+    }
+
+    invariant every entry in @notes.entries {
+      (old @notes).entries.has(entry) or any caught in fresh { @case.confession(caught).has(entry) }
     }
 
     invariant every i in 0..index {
