@@ -32,7 +32,7 @@ Here Mum says that only she and Dad were in the Hall at 3:00, but Gran says that
 ## What's proved
 These are about the facts in the game. None of them covers the words or the drawing that show a fact to you.
 
-- A relative who isn't fibbing reports only true facts, about their own room or one that it has a door to. Clues and confessions are true too.
+- A relative who isn't fibbing reports only true facts, about their own room or one that it has a door to. Clues and confessions are true too. A clue is about its own room or the cake, and the confession of a secret says where the fibber was at the time of the fib.
 - A door always lets you through, and walking takes no time.
 - Asking or searching puts the whole answer or clue in the notebook, and nothing else. It's refused only if there's nobody to ask, or if it's new and the hour is up. No note is ever lost.
 - A challenge succeeds exactly when there's no way the afternoon could have gone that makes both notes true. After a success, at least one of the two is crossed out, and so is any fib that was picked, whose confession goes in the notebook. The challenge reports just the fibs that it has newly caught, and adds no note but their confessions. Nothing but a fib that was picked is ever crossed out, and a failed challenge leaves the notebook as it was.

@@ -79,6 +79,10 @@ pub fn Mystery.clue(self, room: Room) -> Entry {
   claim never panics
   claim result.source == :clue(room) and result.fact.is_true_of(@actual)
 
+  // The story tells it as having happened here, so a true fact about another room would mislead
+  // her.
+  claim if result.square().0 is :room(about) { about == room }
+
   time = @clue_times[Int(room)]
   is_about_cake = room == :kitchen or room == @hiding_place()
   fact: Fact = if is_about_cake and witness.cake_at(@actual, time) is some(cake) {
@@ -100,6 +104,10 @@ pub fn Mystery.confession(self, fib: Fib) -> List<Entry> {
   }
 
   claim result.is_empty() == (fib.secret is none)
+  claim if result.first() is some(entry) {
+    entry.square() == (:room(@actual.room_of(fib.person, fib.time)), fib.time)
+      and entry.people().has(fib.person)
+  }
 
   if fib.secret is none { return [] }
   entries_from(:confessed(fib.person), witness.account(@plan, @actual, fib.person, fib.time, none))
