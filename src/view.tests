@@ -93,6 +93,7 @@ fn whole_screen(edit state: App) -> Text {
 }
 
 fn gather_everything(edit state: App) {
+  state.page = :house
   var rng = random.new(1)
   while not Room.all.all(room => state.game.has_searched(room)) {
     state.walk(Direction.all[rng.below(4)])
@@ -114,19 +115,35 @@ fn gather_everything(edit state: App) {
   }
 }
 
-test "every note in a full notebook can be read and picked, and each ending fits" (number: u32) {
-  set_time_limit(120s)
-  var state = App.new(number)
-  state.page = :house
-  gather_everything(edit state)
-
+fn read_and_pick_every_note(edit state: App) {
+  var session = ui.Session.new((80, 24))
   state.page = :notebook
   for entry in copy state.game.notes.entries {
     state.place.turn_to(entry)
     expect state.entries_in_view().size <= 7
+    key = 1 + (state.entries_in_view().find(entry) else panic("it isn't in its square"))
     expect whole_screen(edit state)
-      .contains("{words.credit(entry.source)}: {words.jotted(entry.fact)}")
+      .contains("{key}   {words.credit(entry.source)}: {words.jotted(entry.fact)}")
+
+    _ = type_in(edit session, edit state, "{key}")
+    expect state.place.picked == [entry]
+    state.place.pick(entry)
   }
+}
+
+test "the last note in the fullest square can be read and picked" {
+  var state = App.new(11)
+  gather_everything(edit state)
+  notes = copy state.game.notes
+  expect notes.entries.any(entry => notes.in_square(entry.square().0, entry.square().1).size == 7)
+  read_and_pick_every_note(edit state)
+}
+
+test "every note in a full notebook can be read and picked, and each ending fits" (number: u32) {
+  set_time_limit(120s)
+  var state = App.new(number)
+  gather_everything(edit state)
+  read_and_pick_every_note(edit state)
 
   for person in Person.all {
     state.page = :ending(person)
