@@ -36,7 +36,7 @@ These are about the facts in the game. None of them covers the words or the draw
 - A door always lets you through, and walking takes no time.
 - Asking or searching puts the whole answer or clue in the notebook, and nothing else. It's refused only if there's nobody to ask, or if it's new and the hour is up. No note is ever lost.
 - A challenge succeeds exactly when there's no way the afternoon could have gone that makes both notes true. After a success, at least one of the two is crossed out, and so is any fib that was picked, whose confession goes in the notebook. The challenge reports just the fibs that it has newly caught, and adds no note but their confessions. Nothing but a fib that was picked is ever crossed out, and a failed challenge leaves the notebook as it was.
-- Every sure note is true, so the sure notes never rule out the thief. So is whatever the notebook sums up as sure, for the grid, the Ask panel and the lineup. That those leave nothing out is only tested.
+- Every sure note is true, so the sure notes never rule out the thief. So is whatever the notebook sums up as sure, for the grid, the Ask panel and the lineup. Those mark as sure everyone whom a sure note puts in a room, unless it's crossed out. That they leave out nothing else is only tested.
 - An accusation is judged proved exactly when the sure notes leave only that person, and wrong exactly when it isn't the thief.
 - Unless you make a wrong challenge, the hour never runs out.
 

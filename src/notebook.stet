@@ -102,12 +102,26 @@ pub fn Notebook.suspects(self) -> List<Person> {
   Person.all.filter(person => could_have_taken(known, person))
 }
 
+// Whether a sure entry that still stands puts someone in that room.
+spec fn Notebook.surely_places(self, person: Person, room: Room, time: Time) -> Bool {
+  any entry in @entries {
+    entry.square() == (:room(room), time)
+      and entry.people().has(person)
+      and entry.is_sure()
+      and not @crossed_out.has(entry)
+  }
+}
+
 // Returns the room in which the entries that still stand put someone, and whether that's sure.
 pub fn Notebook.whereabouts(self, person: Person, time: Time) -> (Room, Bool)? {
   claim if result is some((room, true)) {
     every actual: Afternoon {
       if sure_ones_are_true(@entries, actual) { actual.room_of(person, time) == room }
     }
+  }
+
+  claim every room: Room {
+    if @surely_places(person, room, time) { result is some((_, true)) }
   }
 
   var unsure: (Room, Bool)? = none
@@ -143,13 +157,24 @@ pub fn Notebook.marks(self, row: Row, time: Time) -> List<Mark> {
     }
   }
 
+  claim every person: Person {
+    if row is :room(room) and @surely_places(person, room, time) { result.has(:surely(person)) }
+  }
+
   standing = @in_square(row, time).filter(entry => not @crossed_out.has(entry))
   first = standing.first() else return []
   if first.fact is :cake_there(_) { return [:cake_there] }
   if first.fact is :cake_gone(_) { return [:cake_gone] }
 
   var marks = List<Mark>()
-  for person in Person.all {
+  for index, person in Person.all {
+    invariant every mark in marks { mark is :surely(_) | :maybe(_) }
+    invariant every other: Person {
+      marks.has(:surely(other))
+        == (Int(other) < index
+          and any entry in standing { entry.people().has(other) and entry.is_sure() })
+    }
+
     mentions = standing.filter(entry => entry.people().has(person))
     if mentions.is_empty() { continue }
     marks.push(
@@ -157,6 +182,20 @@ pub fn Notebook.marks(self, row: Row, time: Time) -> List<Mark> {
     )
   }
 
-  if standing.any(entry => entry.people().is_empty()) { marks.push(:nobody) }
+  if standing.first_where(entry => entry.people().is_empty()) is some(entry) {
+    proof naming_nobody_means_empty(entry)
+    marks.push(:nobody)
+  }
+
   marks
+}
+
+proof fn naming_nobody_means_empty(entry: Entry) {
+  require entry.people().is_empty()
+  claim entry.is_sure()
+  claim every actual: Afternoon {
+    if entry.fact.is_true_of(actual) {
+      Mark.nobody.is_true_of(entry.square().0, entry.square().1, actual)
+    }
+  }
 }
