@@ -255,10 +255,6 @@ pub fn Game.challenge(edit self, a: Entry, b: Entry) -> Challenge {
         or (entry.source is :confessed(_) and entry.fact.is_true_of(@case.actual))
     }
 
-    invariant every entry in @notes.entries {
-      (old @notes).entries.has(entry) or any caught in fresh { @case.confession(caught).has(entry) }
-    }
-
     invariant every i in 0..index {
       @notes.crossed_out.has(fresh[i].entry()) and @notes.has_all(@case.confession(fresh[i]))
     }

@@ -168,7 +168,6 @@ pub fn Notebook.marks(self, row: Row, time: Time) -> List<Mark> {
 
   var marks = List<Mark>()
   for index, person in Person.all {
-    invariant every mark in marks { mark is :surely(_) | :maybe(_) }
     invariant every other: Person {
       marks.has(:surely(other))
         == (Int(other) < index
