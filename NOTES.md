@@ -3,6 +3,8 @@
 ## Open questions
 - Is the hour before the party a real deadline? It's taken to be one, counted in actions and not in real time. When it runs out, she can still read her notebook and challenge, and has to name someone.
 - Must she stand by a relative to challenge them? No, since the spec says that a challenge succeeds *exactly* when the two entries clash. She calls the fibber over.
+- Should reasoning that goes beyond the notes count? Today a challenge and the "Proved it" star go by what the notes say, and not by where their teller must have stood. So "Through the door I spotted Ben in the Garage" is no alibi for the teller, even if the Garage has no door to the Kitchen. Nor is it proof that only the thief says "I'd rather not say". A child who argues either way is right, and is told "A good hunch!"
+- Should the hints lead to every secret? Today they tell her to name the thief once one suspect is left. In about 4 cases in 10, a child who follows them misses the "Every secret" star. They could go on to the remaining secrets first.
 
 ## Rules that must always hold
 1. A truthful relative tells me only what happened, and only what they could see from where they were.
@@ -12,14 +14,16 @@
 5. Every secret can be unlocked, and only someone who fibbed ever owns up.
 6. If I make no wrong challenges, I have time to ask and search everything before the party.
 7. What I read says what its fact does, and no more. So nobody fibs about the cake, not even the thief in passing.
+8. The page of rules tells me every kind of note that I can trust, so I need nothing else to solve a case.
 
 ## Other rules
 - Three or four relatives have a secret, and the thief may be one of them. The thief also fibs about the time of the theft, and when caught won't say where they really were.
 - Until someone confesses, at least three people are suspects and nothing contradicts the thief's alibi.
-- Nobody sees the thief in the Kitchen. Otherwise, a witness may glimpse one person through a door.
+- Nobody sees the thief take the cake. Otherwise, a witness may glimpse one person through a door.
+- The thief carries the cake away between two half hours, so a room with crumbs may be noted as empty at the time of the theft.
 - Anyone can reach any room between one half hour and the next.
 - The Kitchen's clue and the hidden cake, at the end of the crumbs, narrow the theft down to three times.
 - Walking, hints, right challenges, and repeating a question or a search take no time. A search can start with one minute left.
 - A fib that's crossed out stays in the notebook. Challenging it again succeeds, but unlocks nothing.
 - Any accusation ends the case and shows the real afternoon. There's a star each for naming the thief, proving it, finding the cake and unlocking every secret. The next case has the next number.
-- The q key asks first if an unfinished case has any notes, in a window of any size. Ctrl-C quits at once. In a window that's too small, the game waits.
+- The q key asks first if an unfinished case has any notes, in a window of any size. The box with a hint or a challenge's outcome has to be closed before q works. Ctrl-C quits at once. In a window that's too small, the game waits.

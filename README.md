@@ -48,6 +48,6 @@ A solver checks each random draft, and one that fails is thrown away. It's prove
 - If you ask every question, search every room and challenge each fib that your notes contradict, in any order, then you catch every fib, and your notes leave only the thief.
 
 ## What's only tested
-- **The words.** A separate reader turns them back into facts, and fails on a sentence that it doesn't know. It reads every note, clue and hint that could be worded, and each kind of answer for every person, room and time. In generated cases, it holds the interviews, searches, confessions and the thief's last speech against the real afternoon. Of a secret or a motive, it only checks that no other relative, room or time is named. It doesn't read the scenery or the page of rules.
-- **The screens.** Generated cases are played to the end by the keys, from what's on the screen alone. On the way, the grid, the notebook's lists, the Ask panel, the lineup and the ending's table are compared with the real afternoon, and with what she has read.
+- **The words.** A separate reader turns them back into facts, and fails on a sentence that it doesn't know. It reads every note, clue and hint that could be worded, and each kind of answer for every person, room and time. In generated cases, it holds the interviews, searches, confessions and the thief's last speech against the real afternoon. Of a secret or a motive, it only checks that no other relative, room or time is named. On the page of rules, it reads which evidence can be trusted. It doesn't read the rest of that page, or the scenery.
+- **The screens.** Generated cases are played to the end by the keys, from what's on the screen alone, and trusting only what the page of rules promises. On the way, the grid, the notebook's lists, the Ask panel, the lineup and the ending's table are compared with the real afternoon, and with what she has read.
 - **The rest.** That a case is always found and needs its confessions, what each action costs, the hints, the map, the stars, the keys and quitting. Generated cases are played both thoroughly and carelessly against a separate, plain model of the rules.
