@@ -168,6 +168,9 @@ pub fn Notebook.marks(self, row: Row, time: Time) -> List<Mark> {
 
   var marks = List<Mark>()
   for index, person in Person.all {
+    // Only the step after this loop can call the room empty.
+    invariant every mark in marks { mark is :surely(_) | :maybe(_) }
+
     invariant every other: Person {
       marks.has(:surely(other))
         == (Int(other) < index
