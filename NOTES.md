@@ -1,9 +1,6 @@
 # Notes
 
 ## Open questions
-- Is the hour before the party a real deadline? It's taken to be one, counted in actions and not in real time. When it runs out, she can still read her notebook and challenge, and has to name someone.
-- Must she stand by a relative to challenge them? No, since the spec says that a challenge succeeds *exactly* when the two entries clash. She calls the fibber over.
-- Should reasoning that goes beyond the notes count? Today a challenge and the "Proved it" star go by what the notes say, and not by where their teller must have stood. So "Through the door I spotted Ben in the Garage" is no alibi for the teller, even if the Garage has no door to the Kitchen. Nor is it proof that only the thief says "I'd rather not say". A child who argues either way is right, and is told "A good hunch!"
 - Should the hints lead to every secret? Today they tell her to name the thief once one suspect is left. In about 4 cases in 10, a child who follows them misses the "Every secret" star. They could go on to the remaining secrets first.
 
 ## Rules that must always hold
@@ -23,6 +20,9 @@
 - The thief carries the cake away between two half hours, so a room with crumbs may be noted as empty at the time of the theft.
 - Anyone can reach any room between one half hour and the next.
 - The Kitchen's clue and the hidden cake, at the end of the crumbs, narrow the theft down to three times.
+- The hour is a real deadline, counted in actions and not in real time. When it runs out, she can still read her notebook and challenge, and has to name someone.
+- She needn't stand by a relative to challenge them.
+- A challenge and the "Proved it" star go only by what the notes say, and not by where a teller must have stood or how someone behaves when caught.
 - Walking, hints, right challenges, and repeating a question or a search take no time. A search can start with one minute left.
 - A fib that's crossed out stays in the notebook. Challenging it again succeeds, but unlocks nothing.
 - Any accusation ends the case and shows the real afternoon. There's a star each for naming the thief, proving it, finding the cake and unlocking every secret. The next case has the next number.

@@ -29,6 +29,8 @@ Clues never lie, and nobody fibs about seeing someone else or the cake. So a not
 
 Here Mum says that only she and Dad were in the Hall at 3:00, but Gran says that she was there alone. Pick those two notes, and Gran has some explaining to do.
 
+A challenge and the "Proved it" star go only by what the notes say: where a teller must have stood, and how someone behaves when caught, are grounds for a hunch and no more.
+
 ## What's proved
 These are about the facts in the game. None of them covers the words or the drawing that show a fact to you.
 
