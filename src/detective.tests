@@ -1,8 +1,10 @@
 // Plays generated cases by the keys, knowing only what's on the screen. She keeps her own list of
 // what she has read, and reasons from that by the plain rules in playthrough.tests.
+import random
 import extra/term_ui as ui
 import ./afternoon { Afternoon, Person, Time }
 import ./app { App }
+import ./hints { Hint }
 import ./house { Direction, Room }
 import ./notebook { Entry }
 import ./playthrough { back, clash, had_a_chance, placements }
@@ -47,19 +49,29 @@ table arrow(direction: Direction) -> Str {
   :east  => right
 }
 
-fn Detective.investigate_room(edit self) {
+fn Detective.relative(self) -> Person? { reader.wording(panels(@screen)[0].title).people.first() }
+
+fn Detective.search(edit self) {
   room = @room()
-  @visited.push(room)
   @press("s")
   @heard.push(Entry { source: :clue(room), fact: reader.search(room, @story().passage()).0 })
+}
 
-  person = reader.wording(panels(@screen)[0].title).people.first() else return
+fn Detective.ask(edit self, person: Person, time: Time) {
+  @press("{time + 1}")
+  (speaker, asked, told) = reader.interview(@story().passage())
+  expect (speaker, asked) == (person, time)
+  for fact in told { @heard.push(Entry { source: :said(speaker), fact }) }
+}
+
+fn Detective.investigate_room(edit self) {
+  @visited.push(@room())
+  @search()
+
+  person = @relative() else return
   for time in 0..6 {
     @check_ask_panel(person)
-    @press("{time + 1}")
-    (speaker, asked, told) = reader.interview(@story().passage())
-    expect (speaker, asked) == (person, time)
-    for fact in told { @heard.push(Entry { source: :said(speaker), fact }) }
+    @ask(person, time)
   }
 
   @check_ask_panel(person)
@@ -119,24 +131,33 @@ fn Detective.next_clash(self) -> (Entry, Entry)? {
   none
 }
 
+// Leaves the box with the outcome open.
+fn Detective.challenge(edit self, a: Entry, b: Entry) {
+  @press("n")
+  @pick(a)
+  @pick(b)
+  expect @screen.lines()[21..23].map(line => reader.note(line[3..])) == [a.fact, b.fact]
+
+  @press("\r")
+}
+
+fn Detective.catch_fib(edit self, a: Entry, b: Entry) {
+  @challenge(a, b)
+  [denial, truth, "Enter carry on"] = @story().passage() else panic("nobody owned up: {@screen}")
+  reader.Confession { person, time, denied, alone_in } = reader.confession([denial, truth])
+  fib = Entry { source: :said(person), fact: :only([person], denied, time) }
+  expect fib == a or fib == b
+  @taken_back.push(fib)
+  if alone_in is some(room) {
+    @heard.push(Entry { source: :confessed(person), fact: :only([person], room, time) })
+  }
+
+  @press("\rn")
+}
+
 fn Detective.challenge_all(edit self) {
   while @next_clash() is some((a, b)) {
-    @press("n")
-    @pick(a)
-    @pick(b)
-    expect @screen.lines()[21..23].map(line => reader.note(line[3..])) == [a.fact, b.fact]
-
-    @press("\r")
-    [denial, truth, "Enter carry on"] = @story().passage() else panic("nobody owned up: {@screen}")
-    reader.Confession { person, time, denied, alone_in } = reader.confession([denial, truth])
-    fib = Entry { source: :said(person), fact: :only([person], denied, time) }
-    expect fib == a or fib == b
-    @taken_back.push(fib)
-    if alone_in is some(room) {
-      @heard.push(Entry { source: :confessed(person), fact: :only([person], room, time) })
-    }
-
-    @press("\rn")
+    @catch_fib(a, b)
     @check_grid_and_lineup()
   }
 }
@@ -327,4 +348,79 @@ test "the screen never misleads a child who reads it, and she wins every star" (
   (thief, taken_at, _) = reader.last_speech(her.story().passage()[1])
   expect (thief, taken_at) == (actual.thief, actual.taken_at)
   her.check_what_really_happened()
+}
+
+fn Detective.wander_until(edit self, has_arrived: fn(Detective) -> Bool) {
+  var rng = random.new(1)
+  while not has_arrived(self) { @press(arrow(Direction.all[rng.below(4)])) }
+}
+
+// She asks in the notebook, where the hint's box is the only panel.
+fn Detective.hint(edit self) -> Hint {
+  @press("nh")
+  [thought, "Enter carry on"] = @story().passage() else panic("there's no hint: {@screen}")
+  @press("\rn")
+  reader.hint(thought)
+}
+
+fn Detective.compare(edit self, room: Room, time: Time) {
+  standing = @standing()
+  for a in standing.filter(entry => entry.square() == (:room(room), time)) {
+    if standing.first_where(other => clash(a.fact, other.fact)) is some(b) {
+      return @catch_fib(a, b)
+    }
+  }
+
+  panic("nothing there is contradicted")
+}
+
+// Does what a hint says. Returns false if all that it says is to name someone.
+fn Detective.obey(edit self, hint: Hint) -> Bool {
+  match hint {
+    :compare(room, time) => @compare(room, time)
+    :follow_crumbs(room) | :search(room) => {
+      @wander_until(her => her.room() == room)
+      @search()
+    }
+    :ask(person, time) => {
+      @wander_until(her => her.relative() == person)
+      @ask(person, time)
+    }
+    :name_the_thief | :guess => return false
+  }
+
+  true
+}
+
+fn Detective.follow_hints(edit self) {
+  while @obey(@hint()) {}
+}
+
+// Names the one person whom her notes leave, and returns the stars that she misses.
+fn Detective.accuse(edit self, person: Person) -> List<Text> {
+  expect @suspects() == [person]
+  @press("a{Int(person) + 1}\r")
+  ["Named the thief", "Proved it", "Found the cake", "Every secret"]
+    .filter(star => not @screen.contains("★ {star}"))
+    .map(star => Text(star))
+}
+
+test "in case 2, the hints go on to the last secret" {
+  var her = Detective.new(2)
+  her.follow_hints()
+  expect her.accuse(:auntie) == []
+}
+
+test "in case 0, the hints go on to the cake if it's all that's missing" {
+  var her = Detective.new(0)
+  for person in Person.all {
+    for time in 0..6 { expect her.obey(:ask(person, time)) }
+  }
+
+  for room in Room.all.filter(room => room != :garage) { expect her.obey(:search(room)) }
+  her.challenge_all()
+  expect her.screen.contains("Party in 8 minutes") and her.screen.contains("still missing")
+
+  her.follow_hints()
+  expect her.accuse(:uncle) == []
 }
