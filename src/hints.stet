@@ -13,7 +13,19 @@ pub type Hint =
   | name_the_thief
   | guess
 
+// Whether naming the thief now would win all four stars.
+spec fn earns_every_star(current: Game) -> Bool {
+  current.verdict(current.case.actual.thief) == :proved
+    and current.has_found_cake()
+    and every fib in current.case.fibs { fib.secret is none or current.has_caught(fib) }
+}
+
 pub fn next_step(current: Game) -> Hint {
+  // While there's time, she's never left without a step if that would cost her a star.
+  claim if result is :name_the_thief | :guess {
+    current.minutes_left == 0 or earns_every_star(current)
+  }
+
   // The thief's fib is kept for last, as it makes the best ending.
   if solver.exposed_fibs(current.case, current.notes).min_by(fib => fib.secret is none)
       is some(fib) {

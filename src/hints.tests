@@ -17,28 +17,65 @@ fn challenge_square(edit current: Game, room: Room, time: Time) {
   }
 }
 
-test "each hint teaches her something, and together they solve the case" (number: u32) {
-  set_time_limit(120s)
-  var current = Game.new(generate.case_numbered(number))
+// Returns false if all that the hint says is to name someone.
+fn obey(edit current: Game, hint: Hint) -> Bool {
+  match hint {
+    :compare(room, time) => challenge_square(edit current, room, time)
+    :follow_crumbs(room) | :search(room) => {
+      stroll_to(edit current, room)
+      _ = current.search()
+    }
+    :ask(person, time) => {
+      stroll_to(edit current, current.case.waiting_in[Int(person)])
+      _ = current.ask(time)
+    }
+    :name_the_thief | :guess => return false
+  }
+
+  true
+}
+
+// She leaves out some of the 45 questions and searches, does the rest in any order, and catches
+// some of the fibs that she could.
+fn play_unaided(edit current: Game, left_out: Size, seed: Int) {
+  var jobs: List<Hint> = Room.all.map(room => Hint.search(room)), rng = random.new(seed)
+  for person in Person.all {
+    for time in 0..6 { jobs.push(:ask(person, time)) }
+  }
+
+  for job in rng.sample(jobs, jobs.size - left_out) {
+    _ = obey(edit current, job)
+    for fib in solver.exposed_fibs(current.case, current.notes) {
+      if rng.chance(0.3) { challenge_square(edit current, fib.cover, fib.time) }
+    }
+  }
+}
+
+fn check_hints_from(take start: Game) {
+  var current = start
   loop {
     before = copy current.notes
-    match next_step(current) {
-      :compare(room, time) => challenge_square(edit current, room, time)
-      :follow_crumbs(room) | :search(room) => {
-        stroll_to(edit current, room)
-        _ = current.search()
-      }
-      :ask(person, time) => {
-        stroll_to(edit current, current.case.waiting_in[Int(person)])
-        _ = current.ask(time)
-      }
-      :name_the_thief | :guess => break
-    }
-
+    if not obey(edit current, next_step(current)) { break }
     expect current.notes != before
   }
 
   expect current.verdict(current.case.actual.thief) == :proved
+  expect current.has_found_cake() and current.minutes_left > 0
+  expect current.case.fibs.all(fib => fib.secret is none or current.has_caught(fib))
+}
+
+type JobCount = Int where 0 <= it <= 45
+
+test "whatever she has done so far, each hint teaches her something, and they win every star" (
+  number: u32,
+  left_out: JobCount,
+  seed: Int,
+) {
+  set_time_limit(120s)
+  var current = Game.new(generate.case_numbered(number))
+  check_hints_from(current)
+  play_unaided(edit current, left_out, seed)
+  check_hints_from(current)
 }
 
 test "with no time left, all that she can do is guess" {
