@@ -4,7 +4,7 @@ import random
 import extra/term_ui as ui
 import ./afternoon { Afternoon, Person, Time }
 import ./app { App }
-import ./hints { Hint }
+import ./hints { Hint, Lead }
 import ./house { Direction, Room }
 import ./notebook { Entry }
 import ./playthrough { back, clash, had_a_chance, placements }
@@ -374,10 +374,8 @@ fn Detective.compare(edit self, room: Room, time: Time) {
   panic("nothing there is contradicted")
 }
 
-// Does what a hint says. Returns false if all that it says is to name someone.
-fn Detective.obey(edit self, hint: Hint) -> Bool {
-  match hint {
-    :compare(room, time) => @compare(room, time)
+fn Detective.follow(edit self, lead: Lead) {
+  match lead {
     :follow_crumbs(room) | :search(room) => {
       @wander_until(her => her.room() == room)
       @search()
@@ -386,15 +384,26 @@ fn Detective.obey(edit self, hint: Hint) -> Bool {
       @wander_until(her => her.relative() == person)
       @ask(person, time)
     }
-    :name_the_thief | :guess => return false
   }
-
-  true
 }
 
-fn Detective.follow_hints(edit self) {
-  while @obey(@hint()) {}
+// Does what each hint says, until one only says to name someone or she wants to stop. Returns all
+// that she was given.
+fn Detective.follow_hints_until(edit self, stops_at: fn(Hint) -> Bool) -> List<Hint> {
+  var given = List<Hint>()
+  loop {
+    hint = @hint()
+    given.push(hint)
+    if stops_at(hint) { return given }
+    match hint {
+      :compare(room, time) => @compare(room, time)
+      :investigate(lead) | :keep_looking(_, lead) => @follow(lead)
+      :name_the_thief | :guess => return given
+    }
+  }
 }
+
+fn Detective.follow_hints(edit self) -> List<Hint> { @follow_hints_until(_ => false) }
 
 // Names the one person whom her notes leave, and returns the stars that she misses.
 fn Detective.accuse(edit self, person: Person) -> List<Text> {
@@ -405,22 +414,71 @@ fn Detective.accuse(edit self, person: Person) -> List<Text> {
     .map(star => Text(star))
 }
 
+// She has done what the hints say, until they first say that she could name the thief.
+fn Detective.with_a_secret_missing(number: u32) -> Detective {
+  var her = Detective.new(number)
+  given = her.follow_hints_until(hint => hint is :keep_looking(_, _))
+  expect given.last() is some(:keep_looking(:secret, :ask(_, _) | :search(_)))
+  her
+}
+
 test "in case 2, the hints go on to the last secret" {
-  var her = Detective.new(2)
-  her.follow_hints()
+  var her = Detective.with_a_secret_missing(2)
+  expect her.screen.contains("Party in 35 minutes") and her.screen.contains("Secrets  3 of 4")
+
+  expect her.follow_hints().last() == :name_the_thief and her.screen.contains("Secrets  4 of 4")
   expect her.accuse(:auntie) == []
+}
+
+test "in case 50, they go on to both of the secrets that are missing" {
+  var her = Detective.with_a_secret_missing(50)
+  (unlocked, secrets) = her.state.game.secret_tally()
+  expect her.screen.contains("Party in 34 minutes") and secrets - unlocked == 2
+
+  expect her.follow_hints().last() == :name_the_thief
+  expect her.accuse(her.actual().thief) == []
+}
+
+test "in case 0, they end as soon as one suspect is left, since nothing is missing" {
+  var her = Detective.new(0)
+  expect her.follow_hints() == [
+    :investigate(:follow_crumbs(:kitchen)),
+    :investigate(:follow_crumbs(:hall)),
+    :investigate(:follow_crumbs(:garage)),
+    :investigate(:ask(:mum, 2)),
+    :compare(:hall, 2),
+    :investigate(:ask(:dad, 2)),
+    :investigate(:ask(:gran, 2)),
+    :compare(:laundry, 2),
+    :investigate(:ask(:uncle, 2)),
+    :investigate(:ask(:auntie, 2)),
+    :investigate(:ask(:ben, 2)),
+    :compare(:garden, 2),
+    :compare(:study, 2),
+    :investigate(:ask(:mum, 3)),
+    :investigate(:ask(:dad, 3)),
+    :investigate(:search(:lounge)),
+    :investigate(:search(:study)),
+    :investigate(:search(:bedroom)),
+    :investigate(:search(:playroom)),
+    :investigate(:search(:laundry)),
+    :investigate(:search(:garden)),
+    :name_the_thief,
+  ]
+  expect her.screen.contains("Party in 34 minutes") and her.screen.contains("Secrets  3 of 3")
+  expect her.accuse(:uncle) == []
 }
 
 test "in case 0, the hints go on to the cake if it's all that's missing" {
   var her = Detective.new(0)
   for person in Person.all {
-    for time in 0..6 { expect her.obey(:ask(person, time)) }
+    for time in 0..6 { her.follow(:ask(person, time)) }
   }
 
-  for room in Room.all.filter(room => room != :garage) { expect her.obey(:search(room)) }
+  for room in Room.all.filter(room => room != :garage) { her.follow(:search(room)) }
   her.challenge_all()
   expect her.screen.contains("Party in 8 minutes") and her.screen.contains("still missing")
 
-  her.follow_hints()
+  expect her.follow_hints() == [:keep_looking(:cake, :follow_crumbs(:garage)), :name_the_thief]
   expect her.accuse(:uncle) == []
 }

@@ -61,12 +61,11 @@ fn real_afternoon(case: Mystery) {
 
 fn stars(current: Game, accused: Person) {
   verdict = current.verdict(accused)
-  (unlocked, secrets) = current.secret_tally()
   awards = [
     ("Named the thief", verdict is not :wrong),
     ("Proved it", verdict is :proved),
     ("Found the cake", current.has_found_cake()),
-    ("Every secret", unlocked == secrets),
+    ("Every secret", current.has_every_secret()),
   ]
   look.line(awards.map(((name, is_won)) => if is_won {
     look.run(" ★ {name}  ", look.golden)

@@ -141,6 +141,10 @@ pub fn Game.secret_tally(self) -> (Int, Int) {
   (secrets.count(fib => @has_caught(fib)), secrets.size)
 }
 
+pub fn Game.has_every_secret(self) -> Bool {
+  @case.fibs.all(fib => fib.secret is none or @has_caught(fib))
+}
+
 // Whatever she starts before the party, she may finish.
 fn spend(edit minutes_left: Size, minutes: Size) { minutes_left = max(minutes_left - minutes, 0) }
 

@@ -5,11 +5,15 @@ import ./game { Game }
 import ./house { Room }
 import ./solver
 
+// A way to get more evidence.
+pub type Lead = follow_crumbs(Room) | ask(Person, Time) | search(Room)
+
+pub type Missing = cake | secret | both
+
 pub type Hint =
   | compare(Room, Time)
-  | follow_crumbs(Room)
-  | ask(Person, Time)
-  | search(Room)
+  | investigate(Lead)
+  | keep_looking(Missing, Lead)  // She could name the thief now, but would miss a star.
   | name_the_thief
   | guess
 
@@ -32,12 +36,30 @@ pub fn next_step(current: Game) -> Hint {
     return :compare(fib.cover, fib.time)
   }
 
-  if current.notes.suspects().size == 1 { return :name_the_thief }
-  if current.minutes_left == 0 { return :guess }
-  if current.case.trail.first_where(room => not current.has_searched(room)) is some(room) {
-    return :follow_crumbs(room)
+  has_one_suspect = current.notes.suspects().size == 1
+  if current.minutes_left == 0 {
+    return if has_one_suspect { :name_the_thief } else { :guess }
   }
 
+  if not has_one_suspect {
+    return :investigate(crumbs(current) else question_or_search(current))
+  }
+
+  if not current.has_found_cake() {
+    lead = crumbs(current) else panic("the cake is at the end of the trail")
+    return :keep_looking(if current.has_every_secret() { :cake } else { :both }, lead)
+  }
+
+  if not current.has_every_secret() { return :keep_looking(:secret, question_or_search(current)) }
+  :name_the_thief
+}
+
+fn crumbs(current: Game) -> Lead? {
+  :follow_crumbs(try current.case.trail.first_where(room => not current.has_searched(room)))
+}
+
+// This doesn't look at who fibbed, so the choice gives no secret away.
+fn question_or_search(current: Game) -> Lead {
   known = current.notes.sure_facts()
   if open_question(current, time => could_have_gone_at(known, time)) is some(question) {
     return question
@@ -47,10 +69,10 @@ pub fn next_step(current: Game) -> Hint {
     return :search(room)
   }
 
-  open_question(current, _ => true) else panic("all of a fair case's evidence leaves one suspect")
+  open_question(current, _ => true) else panic("all of a fair case's evidence wins every star")
 }
 
-fn open_question(current: Game, matters: fn(Time) -> Bool) -> Hint? {
+fn open_question(current: Game, matters: fn(Time) -> Bool) -> Lead? {
   for time in 0..time_count {
     if matters(time)
         and Person.all.first_where(person => not current.has_asked(person, time)) is some(person) {

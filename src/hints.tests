@@ -2,6 +2,7 @@ import random
 import ./facts { can_both_be_true }
 import ./generate
 import ./house { Direction }
+import ./playthrough
 import ./samples
 
 fn stroll_to(edit current: Game, room: Room) {
@@ -17,10 +18,8 @@ fn challenge_square(edit current: Game, room: Room, time: Time) {
   }
 }
 
-// Returns false if all that the hint says is to name someone.
-fn obey(edit current: Game, hint: Hint) -> Bool {
-  match hint {
-    :compare(room, time) => challenge_square(edit current, room, time)
+fn follow(edit current: Game, lead: Lead) {
+  match lead {
     :follow_crumbs(room) | :search(room) => {
       stroll_to(edit current, room)
       _ = current.search()
@@ -29,22 +28,19 @@ fn obey(edit current: Game, hint: Hint) -> Bool {
       stroll_to(edit current, current.case.waiting_in[Int(person)])
       _ = current.ask(time)
     }
-    :name_the_thief | :guess => return false
   }
-
-  true
 }
 
 // She leaves out some of the 45 questions and searches, does the rest in any order, and catches
 // some of the fibs that she could.
 fn play_unaided(edit current: Game, left_out: Size, seed: Int) {
-  var jobs: List<Hint> = Room.all.map(room => Hint.search(room)), rng = random.new(seed)
+  var jobs: List<Lead> = Room.all.map(room => Lead.search(room)), rng = random.new(seed)
   for person in Person.all {
     for time in 0..6 { jobs.push(:ask(person, time)) }
   }
 
   for job in rng.sample(jobs, jobs.size - left_out) {
-    _ = obey(edit current, job)
+    follow(edit current, job)
     for fib in solver.exposed_fibs(current.case, current.notes) {
       if rng.chance(0.3) { challenge_square(edit current, fib.cover, fib.time) }
     }
@@ -54,8 +50,14 @@ fn play_unaided(edit current: Game, left_out: Size, seed: Int) {
 fn check_hints_from(take start: Game) {
   var current = start
   loop {
+    playthrough.check_hint(current)
     before = copy current.notes
-    if not obey(edit current, next_step(current)) { break }
+    match next_step(current) {
+      :compare(room, time) => challenge_square(edit current, room, time)
+      :investigate(lead) | :keep_looking(_, lead) => follow(edit current, lead)
+      :name_the_thief | :guess => break
+    }
+
     expect current.notes != before
   }
 

@@ -97,22 +97,52 @@ test "a thorough detective unlocks every secret and proves the case in time" (nu
   expect current.has_found_cake() and current.minutes_left == 6
 }
 
+// A lead has to be new, and she has to have time for it.
+fn check_lead(current: Game, lead: hints.Lead) {
+  expect current.minutes_left > 0
+  match lead {
+    :follow_crumbs(room) => {
+      expect room == :kitchen or current.knows_of_crumbs(room)
+      expect not current.has_searched(room)
+    }
+    :search(room) => expect not current.has_searched(room)
+    :ask(person, time) => expect not current.has_asked(person, time)
+  }
+}
+
 // A hint has to be worth following, and to come from what she already knows.
-fn check_hint(current: Game) {
+pub fn check_hint(current: Game) {
   notes = current.notes
   left = Person.all.filter(person => had_a_chance(notes.sure_facts(), person))
   expect left == notes.suspects()
-  match hints.next_step(current) {
-    :compare(room, time) => expect notes.in_square(:room(room), time).any(entry => {
-      not notes.crossed_out.has(entry) and notes.entries.any(other => clash(entry.fact, other.fact))
-    })
-    :follow_crumbs(room) => {
-      expect room == :kitchen or current.knows_of_crumbs(room)
-      expect current.minutes_left > 0 and not current.has_searched(room)
+
+  contradicted = notes.entries.filter(entry => {
+    not entry.fact.is_true_of(current.case.actual)
+      and not notes.crossed_out.has(entry)
+      and notes.entries.any(other => clash(entry.fact, other.fact))
+  })
+
+  (unlocked, secrets) = current.secret_tally()
+  (lacks_cake, lacks_secret) = (not current.has_found_cake(), unlocked < secrets)
+  hint = hints.next_step(current)
+  expect (hint is :compare(_, _)) == not contradicted.is_empty()
+  match hint {
+    :compare(room, time) => expect contradicted.any(entry => entry.square() == (:room(room), time))
+    :investigate(lead) => {
+      expect left.size > 1
+      check_lead(current, lead)
     }
-    :search(room) => expect current.minutes_left > 0 and not current.has_searched(room)
-    :ask(person, time) => expect current.minutes_left > 0 and not current.has_asked(person, time)
-    :name_the_thief => expect left == [current.case.actual.thief]
+    :keep_looking(missing, lead) => {
+      expect left == [current.case.actual.thief]
+      expect (missing is :cake | :both) == lacks_cake
+        and (missing is :secret | :both) == lacks_secret
+      expect (lead is :follow_crumbs(_)) == lacks_cake
+      check_lead(current, lead)
+    }
+    :name_the_thief => {
+      expect left == [current.case.actual.thief]
+      expect current.minutes_left == 0 or not (lacks_cake or lacks_secret)
+    }
     :guess => expect current.minutes_left == 0 and left.size > 1
   }
 }

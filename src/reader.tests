@@ -3,7 +3,7 @@
 // whoever adds a sentence has to say here what a player would take it to mean.
 import ./afternoon { Person, Time }
 import ./facts { Fact }
-import ./hints { Hint }
+import ./hints { Hint, Lead, Missing }
 import ./house { Room }
 import ./notebook { Entry }
 
@@ -234,21 +234,42 @@ pub fn last_speech(text: Str) -> (Person, Time, Room) {
   (people[0], times[0], rooms[0])
 }
 
-pub fn hint(text: Str) -> Hint {
+fn lead(text: Str) -> Lead {
   Wording { form, people, rooms, times } = wording(text)
+  match form {
+    "Cakes leave crumbs. Try searching the WHERE." => :follow_crumbs(rooms[0])
+    "Where was WHO at WHEN? You haven't asked yet." => :ask(people[0], times[0])
+    "There might be a clue in the WHERE." => :search(rooms[0])
+    else => panic("this isn't a hint: {text}")
+  }
+}
+
+fn missing(text: Str) -> Missing {
+  match text {
+    "the cake is still missing" => :cake
+    "a secret is still missing" => :secret
+    "the cake and a secret are still missing" => :both
+    else => panic("this isn't something that she can miss: {text}")
+  }
+}
+
+pub fn hint(text: Str) -> Hint {
+  if text.strip_prefix("You could name the thief now, but ") is some(rest) {
+    (what, some(step)) = rest.cut_text(". ") else panic("it gives no step: {text}")
+    return :keep_looking(missing(what), lead(step))
+  }
+
+  Wording { form, rooms, times, .. } = wording(text)
   expect times.all(time => time == times[0])
   match form {
     "Something in your notebook about the WHERE at WHEN doesn't fit. Compare it with your other notes for WHEN." =>
       :compare(rooms[0], times[0])
-    "Cakes leave crumbs. Try searching the WHERE." => :follow_crumbs(rooms[0])
-    "Where was WHO at WHEN? You haven't asked yet." => :ask(people[0], times[0])
-    "There might be a clue in the WHERE." => :search(rooms[0])
     "Your notes rule out all but one person. When did the cake go, and who could have been in the WHERE then?" => {
       expect rooms == [:kitchen]
       :name_the_thief
     }
     "Grandpa is at the door. You'll have to trust your nose, and name someone." => :guess
-    else => panic("this isn't a hint: {text}")
+    else => :investigate(lead(text))
   }
 }
 

@@ -1,7 +1,7 @@
 // The prose around the facts. A passage is a list of paragraphs.
 import ./afternoon { Person, Time, clock }
 import ./game { Challenge, Game, minutes_for_mistake }
-import ./hints { Hint }
+import ./hints { Hint, Lead, Missing }
 import ./house { Room }
 import ./mystery { Fib, Motive, Mystery, Secret }
 import ./notebook { Entry }
@@ -179,12 +179,26 @@ pub fn ending(current: Game, accused: Person) -> (Text, List<Text>) {
   }
 }
 
-pub fn thought(hint: Hint) -> Text {
-  match hint {
-    :compare(room, time) => "Something in your notebook about the {room.title} at {clock(time)} doesn't fit. Compare it with your other notes for {clock(time)}."
+fn suggestion(lead: Lead) -> Text {
+  match lead {
     :follow_crumbs(room) => "Cakes leave crumbs. Try searching the {room.title}."
     :ask(person, time) => "Where was {person.title} at {clock(time)}? You haven't asked yet."
     :search(room) => "There might be a clue in the {room.title}."
+  }
+}
+
+table loose_end(missing: Missing) -> Str {
+  :cake   => "the cake is still missing"
+  :secret => "a secret is still missing"
+  :both   => "the cake and a secret are still missing"
+}
+
+pub fn thought(hint: Hint) -> Text {
+  match hint {
+    :compare(room, time) => "Something in your notebook about the {room.title} at {clock(time)} doesn't fit. Compare it with your other notes for {clock(time)}."
+    :investigate(lead) => suggestion(lead)
+    :keep_looking(missing, lead) =>
+      "You could name the thief now, but {loose_end(missing)}. {suggestion(lead)}"
     :name_the_thief => "Your notes rule out all but one person. When did the cake go, and who could have been in the Kitchen then?"
     :guess => "Grandpa is at the door. You'll have to trust your nose, and name someone."
   }

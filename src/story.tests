@@ -36,14 +36,13 @@ test "every clue that could be found reads back as its fact" {
 
 test "every hint that could be given reads back as its step" {
   (person, room, time) = (each(Person.all), each(Room.all), each(0..6))
-  steps: List<Hint> = [
-    :compare(room, time),
-    :follow_crumbs(room),
-    :ask(person, time),
-    :search(room),
-    :name_the_thief,
-    :guess,
-  ]
+  leads: List<Lead> = [:follow_crumbs(room), :ask(person, time), :search(room)]
+  var steps: List<Hint> = [:compare(room, time), :name_the_thief, :guess]
+  for lead in leads {
+    steps.push(:investigate(lead))
+    for missing in Missing.all { steps.push(:keep_looking(missing, lead)) }
+  }
+
   for step in steps { expect reader.hint(thought(step)) == step }
 }
 
