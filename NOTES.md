@@ -27,7 +27,8 @@ None.
 - A challenge and the "Proved it" star go only by what the notes say, and not by where a teller must have stood or how someone behaves when caught.
 - Walking, hints, right challenges, and repeating a question or a search take no time. A search can start with one minute left.
 - A hint points first to a fib that her notes contradict, even when the hour is up. It never names the thief or says what a secret is.
-- With one suspect left and time to spare, a hint says that she could name the thief, and whether the cake, a secret or both are missing. It gives one step: along the crumbs if the cake is missing, and otherwise a new question or search. If nothing is missing or the hour is up, it only says to name the thief.
+- With one suspect left and time to spare, a hint says that she could name the thief, and whether the cake, a secret or both are missing. It gives one step: along the crumbs if the cake is missing, and otherwise a new question or search. If nothing is missing or the hour is up, it only says to press a and name the thief.
 - A fib that's crossed out stays in the notebook. Challenging it again succeeds, but unlocks nothing.
+- Backing out of the lineup leads to the house, even if she opened it from the notebook.
 - Any accusation ends the case and shows the real afternoon. There's a star each for naming the thief, proving it, finding the cake and unlocking every secret. The next case has the next number.
 - The q key asks first if an unfinished case has any notes, in a window of any size. The box with a hint or a challenge's outcome has to be closed before q works. Ctrl-C quits at once. In a window that's too small, the game waits.

@@ -17,7 +17,7 @@ It needs a terminal of at least 80 by 24, and saves nothing.
 | s | Search the room (2 minutes) | |
 | n | Open the notebook | Close it |
 | h | Get a hint | Get a hint |
-| a | Accuse someone. You get one try | |
+| a | Accuse someone. You get one try | Accuse someone |
 | ? | Read the rules | |
 | q | Quit | Quit |
 

@@ -482,3 +482,17 @@ test "in case 0, the hints go on to the cake if it's all that's missing" {
   expect her.follow_hints() == [:keep_looking(:cake, :follow_crumbs(:garage)), :name_the_thief]
   expect her.accuse(:uncle) == []
 }
+
+test "in case 2, once the hour is up, the hint only says to name the thief" {
+  var her = Detective.with_a_secret_missing(2)
+  (a, b) = (copy her.heard[0], copy her.heard[1])
+  for _ in 0..18 {
+    her.challenge(a, b)
+    expect her.story().title == "Hmm, no"
+    her.press("\rn")
+  }
+
+  expect her.screen.contains("Ding dong!") and her.hint() == :name_the_thief
+  her.press("n")
+  expect her.accuse(:auntie) == ["Every secret"]
+}

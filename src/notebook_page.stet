@@ -21,6 +21,7 @@ pub fn show(edit state: App) {
     ("←↑↓→", "move"),
     ("1-{most_in_square}", "pick a note"),
     ("Enter", "challenge"),
+    ("a", "accuse"),
     ("h", "hint"),
     ("n", "close"),
   ])
@@ -28,6 +29,7 @@ pub fn show(edit state: App) {
   if keys.arrow() is some(direction) { state.place.move(direction) }
   if keys.digit(most_in_square) is some(index) { state.pick(index) }
   if ui.is_pressed(:enter) { state.challenge() }
+  if keys.letter('a') { state.page = :lineup(none) }
   if keys.letter('h') { state.think() }
   if keys.letter('n') or ui.is_pressed(:escape) { state.page = :house }
 }

@@ -41,3 +41,7 @@ test "picking a note again puts it back, and a third replaces the first" {
     " * Gran was alone in the Hall at 3:00.\n * The cake was still there at 2:00."
   )
 }
+
+test "she can open the lineup from the notebook" {
+  expect after(opened).contains("a accuse") and after("{opened}a") == after("{opened}na")
+}

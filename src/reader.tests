@@ -264,7 +264,7 @@ pub fn hint(text: Str) -> Hint {
   match form {
     "Something in your notebook about the WHERE at WHEN doesn't fit. Compare it with your other notes for WHEN." =>
       :compare(rooms[0], times[0])
-    "Your notes rule out all but one person. When did the cake go, and who could have been in the WHERE then?" => {
+    "Your notes rule out all but one person. When did the cake go, and who could have been in the WHERE then? Close this box, then press a to name the thief." => {
       expect rooms == [:kitchen]
       :name_the_thief
     }

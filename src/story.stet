@@ -199,7 +199,7 @@ pub fn thought(hint: Hint) -> Text {
     :investigate(lead) => suggestion(lead)
     :keep_looking(missing, lead) =>
       "You could name the thief now, but {loose_end(missing)}. {suggestion(lead)}"
-    :name_the_thief => "Your notes rule out all but one person. When did the cake go, and who could have been in the Kitchen then?"
+    :name_the_thief => "Your notes rule out all but one person. When did the cake go, and who could have been in the Kitchen then? Close this box, then press a to name the thief."
     :guess => "Grandpa is at the door. You'll have to trust your nose, and name someone."
   }
 }
