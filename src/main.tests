@@ -19,6 +19,15 @@ test "q quits, and the terminal is put back" {
   expect Stdout.out.contains("crumbs")
 }
 
+test "q quits while a hint is open" {
+  run_as_written()
+  Env.arguments = ["--case", "12"]
+  Stdin.after(1s, "\rh")
+  Stdin.after(2s, "q")
+  Stdin.after(3s, "\x03")  // This ends it with another status, if q doesn't.
+  expect main() == 0
+}
+
 test "--case chooses the case" {
   run_as_written()
   Env.arguments = ["--case", "4294967295"]

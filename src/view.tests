@@ -2,7 +2,7 @@ import random
 import ./afternoon { Person }
 import ./facts { can_both_be_true }
 import ./house { Direction, Room }
-import ./screens { after }
+import ./screens { after, left, right, up }
 import ./solver
 import ./words
 
@@ -26,6 +26,35 @@ test "Caps Lock makes no difference" { expect after("SN") == after("sn") }
 test "a stray q doesn't throw her notes away" {
   expect has_quit_after("q") and has_quit_after("\rsqy") and has_quit_after("\rsa1\rq")
   expect not has_quit_after("\rsq") and not has_quit_after("\rsqny")
+}
+
+test "q quits at once from a hint, if she has no notes" {
+  var state = App.new(12), session = ui.Session.new((80, 24))
+  expect type_in(edit session, edit state, "\rh").contains("You chew your pencil")
+  _ = type_in(edit session, edit state, "q")
+  expect session.has_quit()
+}
+
+test "q asks first from a hint, and the hint stays if she keeps going" {
+  var state = App.new(12), session = ui.Session.new((80, 24))
+  hint = type_in(edit session, edit state, "\rsh")
+  expect hint.contains("Cakes leave crumbs.")
+  expect type_in(edit session, edit state, "q").contains("Give up the case?")
+  expect type_in(edit session, edit state, "n") == hint and state.page == :house
+  expect not session.has_quit()
+  _ = type_in(edit session, edit state, "qy")
+  expect session.has_quit()
+}
+
+test "q asks first from a confession, which stays until she closes it" {
+  var state = App.new(0), session = ui.Session.new((80, 24))
+
+  // She searches the Hall, asks Mum about 3:00, and picks those two notes.
+  confession = type_in(edit session, edit state, "\r{right}s{left}{up}{up}3n12\r")
+  expect confession.contains("Mum turns pink. \"All right, I wasn't in the Hall at 3:00.")
+  expect type_in(edit session, edit state, "q").contains("Give up the case?")
+  expect type_in(edit session, edit state, "\r") == confession and not session.has_quit()
+  expect not type_in(edit session, edit state, "\r").contains("turns pink")
 }
 
 test "the game waits while the window is too small" {
