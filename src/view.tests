@@ -2,6 +2,7 @@ import random
 import ./afternoon { Person }
 import ./facts { can_both_be_true }
 import ./house { Direction, Room }
+import ./samples
 import ./screens { after, left, right, up }
 import ./solver
 import ./words
@@ -111,6 +112,43 @@ test "whatever she presses, nothing on the screen is cut off" (number: u32, choi
     session.send_event(events[choice % events.size])
     expect not render(edit session, edit state).contains("…")
     if session.has_quit() { break }
+  }
+}
+
+// Tries q on a copy of the game, with each way to answer it.
+fn check_quitting(open: ui.Session, before: App, screen: Str) {
+  has_something_to_lose = not before.game.notes.entries.is_empty() and before.page is not :ending(_)
+  for answer in ["y", "n", "\r", " ", "\x1b"] {
+    var session = copy open, state = copy before
+    question = type_in(edit session, edit state, "q")
+    expect session.has_quit() == not has_something_to_lose
+    if session.has_quit() { return }
+
+    expect question.contains("Give up the case")
+    next = type_in(edit session, edit state, answer)
+    expect session.has_quit() == (answer == "y")
+    if session.has_quit() { continue }
+
+    expect next == screen and state.page == before.page and state.notice == before.notice
+    expect state.game.notes == before.game.notes and state.place == before.place
+  }
+}
+
+test "whatever is on the screen, q quits or asks, and keeping going loses nothing" (
+  choices: List<u8>,
+  is_about_to_challenge: Bool,
+) {
+  set_time_limit(120s)
+  var state = App.for_case(7, samples.case()), session = ui.Session.new((80, 24))
+  if is_about_to_challenge { session.send_keys("\rs{right}3{right}3n12") }
+  first = render(edit session, edit state)
+  check_quitting(session, state, first)
+  for choice in choices {
+    events = session.active_events()
+    session.send_event(events[choice % events.size])
+    screen = render(edit session, edit state)
+    if session.has_quit() { break }
+    if not state.is_confirming_quit { check_quitting(session, state, screen) }
   }
 }
 
