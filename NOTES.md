@@ -31,4 +31,4 @@ None.
 - A fib that's crossed out stays in the notebook. Challenging it again succeeds, but unlocks nothing.
 - Backing out of the lineup leads to the house, even if she opened it from the notebook.
 - Any accusation ends the case and shows the real afternoon. There's a star each for naming the thief, proving it, finding the cake and unlocking every secret. The next case has the next number.
-- The q key asks first if an unfinished case has any notes, in a window of any size. The box with a hint or a challenge's outcome has to be closed before q works. Ctrl-C quits at once. In a window that's too small, the game waits.
+- The q key asks first if an unfinished case has any notes, in a window of any size. It also works while the box with a hint or a challenge's outcome is open, and that box is still there if she keeps going. Ctrl-C quits at once. In a window that's too small, the game waits.

@@ -80,6 +80,7 @@ fn notice(edit state: App) {
     look.passage(shown.passage)
     look.key_bar([("Enter", "carry on")])
     if keys.carry_on() { state.notice = none }
+    offer_quit(edit state)  // A dialog takes every key, so the page behind it never sees a q.
   })
 }
 
