@@ -41,6 +41,7 @@ These are about the facts in the game. None of them covers the words or the draw
 - Every sure note is true, so the sure notes never rule out the thief. So is whatever the notebook sums up as sure, for the grid, the Ask panel and the lineup. Those mark as sure everyone whom a sure note puts in a room, unless it's crossed out. That they leave out nothing else is only tested.
 - An accusation is judged proved exactly when the sure notes leave only that person, and wrong exactly when it isn't the thief.
 - Unless you make a wrong challenge, the hour never runs out.
+- There's always a hint to give. Any step that it gives is still open to you: a fib that your notes contradict and you haven't caught, or a new question or search before the hour is up. It gives no step only if the hour is up, or naming the thief would win all four stars.
 
 ## What's checked for each case, before it's played
 A solver checks each random draft, and one that fails is thrown away. It's proved that, thanks to that check, this holds of every case that's played:
@@ -52,4 +53,4 @@ A solver checks each random draft, and one that fails is thrown away. It's prove
 ## What's only tested
 - **The words.** A separate reader turns them back into facts, and fails on a sentence that it doesn't know. It reads every note, clue and hint that could be worded, and each kind of answer for every person, room and time. In generated cases, it holds the interviews, searches, confessions and the thief's last speech against the real afternoon. Of a secret or a motive, it only checks that no other relative, room or time is named. On the page of rules, it reads which evidence can be trusted. It doesn't read the rest of that page, or the scenery.
 - **The screens.** Generated cases are played to the end by the keys, from what's on the screen alone, and trusting only what the page of rules promises. On the way, the grid, the notebook's lists, the Ask panel, the lineup and the ending's table are compared with the real afternoon, and with what she has read.
-- **The rest.** That a case is always found and needs its confessions, what each action costs, the hints, the map, the stars, the keys and quitting. Generated cases are played both thoroughly and carelessly against a separate, plain model of the rules.
+- **The rest.** That a case is always found and needs its confessions, what each action costs, which step a hint picks and what it says is missing, the map, the stars, the keys and quitting. Generated cases are played thoroughly, carelessly and by the hints, against a separate, plain model of the rules. The hints are followed to all four stars, both from the start and from partway through.

@@ -24,7 +24,38 @@ spec fn earns_every_star(current: Game) -> Bool {
     and every fib in current.case.fibs { fib.secret is none or current.has_caught(fib) }
 }
 
+spec fn Lead.is_new(self, current: Game) -> Bool {
+  match self {
+    :follow_crumbs(room) | :search(room) => not current.has_searched(room)
+    :ask(person, time) => not current.has_asked(person, time)
+  }
+}
+
+spec fn has_tried_everything(current: Game) -> Bool {
+  (every room: Room { current.has_searched(room) }) and every person: Person {
+    every time: Time { current.has_asked(person, time) }
+  }
+}
+
 pub fn next_step(current: Game) -> Hint {
+  proved require solver.is_solvable(current.case)
+
+  // There's always a hint to give.
+  claim never panics
+
+  // Each step is one that she hasn't taken, and still can.
+  claim if result is :investigate(lead) | :keep_looking(_, lead) {
+    lead.is_new(current) and current.minutes_left > 0
+  }
+
+  claim if result is :compare(room, time) {
+    any fib in current.case.fibs {
+      fib.entry().square() == (:room(room), time)
+        and solver.is_contradicted(fib, current.notes)
+        and not current.has_caught(fib)
+    }
+  }
+
   // While there's time, she's never left without a step if that would cost her a star.
   claim if result is :name_the_thief | :guess {
     current.minutes_left == 0 or earns_every_star(current)
@@ -34,6 +65,11 @@ pub fn next_step(current: Game) -> Hint {
   if solver.exposed_fibs(current.case, current.notes).min_by(fib => fib.secret is none)
       is some(fib) {
     return :compare(fib.cover, fib.time)
+  }
+
+  // No fib is left to challenge, so if a star is missing then so is a question or a search.
+  prove if has_tried_everything(current) { earns_every_star(current) } by {
+    game.thorough_detective_wins(current)
   }
 
   has_one_suspect = current.notes.suspects().size == 1
@@ -60,6 +96,10 @@ fn crumbs(current: Game) -> Lead? {
 
 // This doesn't look at who fibbed, so the choice gives no secret away.
 fn question_or_search(current: Game) -> Lead {
+  proved require not has_tried_everything(current)
+  claim never panics
+  claim result.is_new(current)
+
   known = current.notes.sure_facts()
   if open_question(current, time => could_have_gone_at(known, time)) is some(question) {
     return question
@@ -69,7 +109,7 @@ fn question_or_search(current: Game) -> Lead {
     return :search(room)
   }
 
-  open_question(current, _ => true) else panic("all of a fair case's evidence wins every star")
+  open_question(current, _ => true) else panic("she hasn't tried everything")
 }
 
 fn open_question(current: Game, matters: fn(Time) -> Bool) -> Lead? {
