@@ -134,8 +134,11 @@ fn check_quitting(open: ui.Session, before: App, screen: Str) {
   }
 }
 
+// Each key is followed by up to ten more frames, so a long list is slow.
+type ShortGame = List<u8> where it.size <= 40
+
 test "whatever is on the screen, q quits or asks, and keeping going loses nothing" (
-  choices: List<u8>,
+  choices: ShortGame,
   is_about_to_challenge: Bool,
 ) {
   set_time_limit(120s)
