@@ -134,6 +134,13 @@ fn check_quitting(open: ui.Session, before: App, screen: Str) {
   }
 }
 
+test "q works from a hint in the notebook, and the notes that she has picked stay picked" {
+  var state = App.for_case(7, samples.case()), session = ui.Session.new((80, 24))
+  hint = type_in(edit session, edit state, "\rs{right}3{right}3n12h")
+  expect hint.contains("You chew your pencil") and state.place.picked.size == 2
+  check_quitting(session, state, hint)
+}
+
 // Each key is followed by up to ten more frames, so a long list is slow.
 type ShortGame = List<u8> where it.size <= 40
 
