@@ -1,4 +1,6 @@
+import codec
 import random
+import sha256
 import ./facts { can_both_be_true }
 import ./generate
 import ./house { Direction }
@@ -47,12 +49,15 @@ fn play_unaided(edit current: Game, left_out: Size, seed: Int) {
   }
 }
 
-fn check_hints_from(take start: Game) {
-  var current = start
+// Returns the hints that she was given.
+fn check_hints_from(take start: Game) -> List<Hint> {
+  var current = start, given = List<Hint>()
   loop {
     playthrough.check_hint(current)
     before = copy current.notes
-    match next_step(current) {
+    hint = next_step(current)
+    given.push(hint)
+    match hint {
       :compare(room, time) => challenge_square(edit current, room, time)
       :investigate(lead) | :keep_looking(_, lead) => follow(edit current, lead)
       :name_the_thief | :guess => break
@@ -64,6 +69,7 @@ fn check_hints_from(take start: Game) {
   expect current.verdict(current.case.actual.thief) == :proved
   expect current.has_found_cake() and current.minutes_left > 0
   expect current.case.fibs.all(fib => fib.secret is none or current.has_caught(fib))
+  given
 }
 
 type JobCount = Int where 0 <= it <= 45
@@ -75,9 +81,9 @@ test "whatever she has done so far, each hint teaches her something, and they wi
 ) {
   set_time_limit(120s)
   var current = Game.new(generate.case_numbered(number))
-  check_hints_from(current)
+  _ = check_hints_from(current)
   play_unaided(edit current, left_out, seed)
-  check_hints_from(current)
+  _ = check_hints_from(current)
 }
 
 test "with no time left, all that she can do is guess" {
@@ -85,4 +91,18 @@ test "with no time left, all that she can do is guess" {
   clue = current.search()
   while current.minutes_left > 0 { _ = current.challenge(clue, clue) }
   expect next_step(current) == :guess
+}
+
+// A friend's copy may be older than hers. The digest is from before there were tricky cases.
+test "ordinary cases 0 to 49 keep their houses, afternoons, evidence and hints" {
+  set_time_limit(120s)
+  var digest = sha256.Sha256.new()
+  for number in 0..50 {
+    case = generate.case_numbered(u32(number))
+    digest.add("{case.plan} {case.actual} {case.motive} {case.trail} {case.waiting_in} {case.fibs}")
+    digest.add("{solver.all_evidence(case).entries} {check_hints_from(Game.new(case))}")
+  }
+
+  expect codec.hex(digest.digest())
+    == "2f4187856dc628aea1186b73e8dd54ef7d53982f3bfad2427da598e638cac061"
 }
