@@ -270,7 +270,9 @@ fn Detective.check_grid_and_lineup(edit self) {
   }
 
   @press("na")
-  for index, (heading, squares) in @grid(6) {
+  lineup = @grid(7)
+  expect lineup[0] == rows[0]
+  for index, (heading, squares) in lineup[1..] {
     (name, person) = reader.person_names[index]
     expect heading == "{index + 1} {name}"
     for time, shown in squares { @check_whereabouts(shown, person, time) }
@@ -466,7 +468,14 @@ test "in case 0, they end as soon as one suspect is left, since nothing is missi
     :name_the_thief,
   ]
   expect her.screen.contains("Party in 34 minutes") and her.screen.contains("Secrets  3 of 3")
+
+  her.press("a")
+  expect her.grid(1) == [("The cake", ["·", "there", "·", "GONE", "·", "GONE"])]
+  her.press("a")
   expect her.accuse(:uncle) == []
+
+  her.press("p")
+  expect her.screen.contains("Case 1 ") and her.screen.contains("Party in 60 minutes")
 }
 
 test "in case 0, the hints go on to the cake if it's all that's missing" {

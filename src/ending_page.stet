@@ -6,6 +6,7 @@ import ./game { Game }
 import ./keys
 import ./look
 import ./mystery { Mystery }
+import ./notebook_page
 import ./story
 
 pub fn lineup(edit state: App, chosen: Person?) {
@@ -13,6 +14,7 @@ pub fn lineup(edit state: App, chosen: Person?) {
     ui.label(" Who took the cake? Here's where your notes put everyone.", style: look.strong)
     ui.column(() => {
       look.time_headings()
+      notebook_page.cake_row(state.game.notes)
       for index, person in Person.all {
         look.grid_row(look.run("{index + 1} {person.title}", look.of_person(person)), time => [
           look.whereabouts(state.game.notes, person, time),

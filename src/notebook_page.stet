@@ -41,19 +41,25 @@ fn title(row: Row) -> Str {
   }
 }
 
+fn row_heading(row: Row) -> Run {
+  look.run(title(row), if row is :cake { look.golden } else { look.plain })
+}
+
+// The lineup shows this row too.
+pub fn cake_row(notes: Notebook) {
+  look.grid_row(row_heading(:cake), time => summary(notes, :cake, time))
+}
+
 fn grid(state: App) {
   notes = state.game.notes
   look.time_headings()
   for row in bookmark.rows {
-    look.grid_row(
-      look.run(title(row), if row is :cake { look.golden } else { look.plain }),
-      time => {
-        marks = summary(notes, row, time)
-        if (row, time) != (state.place.row, state.place.time) { return marks }
-        text = marks.map(mark => mark.text).join("").pad_end(look.cell_width)
-        [look.run(text, Style { reverse: true })]
-      },
-    )
+    look.grid_row(row_heading(row), time => {
+      marks = summary(notes, row, time)
+      if (row, time) != (state.place.row, state.place.time) { return marks }
+      text = marks.map(mark => mark.text).join("").pad_end(look.cell_width)
+      [look.run(text, Style { reverse: true })]
+    })
   }
 }
 
