@@ -1,19 +1,29 @@
-// An investigation: what the detective can do, and how much of her hour it takes.
+// An investigation: what the detective can do, and how much of her time it takes.
 import ./afternoon { Afternoon, Person, Time, family_size, time_count }
 import ./facts { can_both_be_true }
 import ./house { Direction, Room }
-import ./mystery { Fib, Mystery }
+import ./mystery { Fib, Level, Mystery }
 import ./notebook { Entry, Notebook, Row, sure_ones_are_true }
 import ./solver
 import ./to_do
 
-pub const hour = 60
+pub table minutes_to_party(level: Level) -> Size {
+  :ordinary => 60
+  :tricky   => 40
+}
+
 pub const minutes_to_ask = 1
 pub const minutes_to_search = 2
 pub const minutes_for_mistake = 2
 
-// There's time for every question and every search.
-claim family_size * time_count * minutes_to_ask + Room.all.size * minutes_to_search < hour
+// An ordinary case has time for every question and every search.
+claim family_size * time_count * minutes_to_ask + Room.all.size * minutes_to_search
+  < minutes_to_party(:ordinary)
+
+// How long she can waste, and still do all that matters.
+pub spec fn minutes_to_spare(level: Level) -> Int {
+  if level is :tricky { 4 } else { 6 }
+}
 
 pub type Refusal = nobody_here | out_of_time
 
@@ -26,12 +36,16 @@ pub type Game {
   pub readonly case: Mystery,
   pub readonly notes: Notebook,
   pub readonly room: Room = :kitchen,
-  pub readonly minutes_left: Size = hour,
-  has_made_mistake: ProofOnly<Bool> = proof_only(false),
+  pub readonly minutes_left: Size,
+
+  // What she has spent on wrong challenges, and on questions about times that don't matter.
+  pub readonly minutes_wasted: ProofOnly<Int> = proof_only(0),
 }
-  // Until she makes a wrong challenge, there's time for all that she hasn't done yet.
-  claim @has_made_mistake or @minutes_left > to_do.minutes_needed(@notes)
-  claim every method except [challenge] { @has_made_mistake == old @has_made_mistake }
+  // Unless she wastes more than she can spare, there's time for all that's still to do.
+  claim @minutes_left + @minutes_wasted
+    >= to_do.minutes_needed(@case, @notes) + minutes_to_spare(@case.level)
+  claim 0 <= @minutes_wasted <= minutes_to_party(@case.level) - @minutes_left
+  claim every method except [ask, challenge] { @minutes_wasted == old @minutes_wasted }
 
   // The case never changes under her, and no note is lost.
   claim every method { @case == old @case and @notes.includes(old @notes) }
@@ -74,13 +88,16 @@ pub proof fn summaries_can_be_trusted(current: Game, person: Person, row: Row, t
   }
 }
 
-// If she has asked every question, searched every room and challenged each fib that her notes
-// contradict, in any order, then she has unlocked every secret and can prove who took the cake.
+// If she has asked every question that matters, searched every room and challenged each fib that
+// her notes contradict, in any order, then she has unlocked every secret and can prove who took the
+// cake.
 pub proof fn thorough_detective_wins(current: Game) {
   require solver.is_solvable(current.case)
   require every room: Room { current.has_searched(room) }
   require every person: Person {
-    every time: Time { current.has_asked(person, time) }
+    every time: Time {
+      if current.case.matters(time) { current.has_asked(person, time) }
+    }
   }
 
   require every fib in current.case.fibs {
@@ -95,15 +112,17 @@ pub proof fn thorough_detective_wins(current: Game) {
   notebook_can_be_trusted(current)
 }
 
-// Only a wrong challenge can make her run out of time.
+// Only what she wastes can make her run out of time, and in an ordinary case every time matters.
 pub proof fn there_is_time_for_everything(current: Game) {
-  claim current.has_made_mistake or current.minutes_left > 0
+  claim current.minutes_wasted > 0 or current.minutes_left > 0
+  claim every time: Time { current.case.level is :tricky or current.case.matters(time) }
 }
 
 pub fn Game.new(take case: Mystery) -> Game {
-  claim not result.has_made_mistake
+  claim result.minutes_wasted == 0
 
-  Game { case, notes: Notebook.new() }
+  minutes_left = minutes_to_party(case.level)
+  Game { case, notes: Notebook.new(), minutes_left }
 }
 
 // Returns false if there's no door that way.
@@ -172,11 +191,18 @@ pub fn Game.ask(edit self, time: Time) -> (Person, List<Entry>) {
       and @has_asked(result.0, time)
   }
 
+  claim @minutes_wasted - old @minutes_wasted
+    == if @case.matters(time) { 0 } else { old @minutes_left - @minutes_left }
+
   person = @case.relative_in(@room) else fail Refusal.nobody_here
   pay_unless_repeated(edit @minutes_left, minutes_to_ask, @has_asked(person, time))
+  if not @case.matters(time) {
+    @minutes_wasted = proof_only(@minutes_wasted + (old @minutes_left - @minutes_left))
+  }
+
   answer = @case.answer(person, time)
   @notes.write(answer)
-  proof to_do.question_is_done(old @notes, @notes, person, time)
+  proof to_do.question_is_done(@case, old @notes, @notes, person, time)
   (person, answer)
 }
 
@@ -192,7 +218,7 @@ pub fn Game.search(edit self) -> Entry {
   pay_unless_repeated(edit @minutes_left, minutes_to_search, @has_searched(@room))
   clue = @case.clue(@room)
   @notes.write([clue])
-  proof to_do.search_is_done(old @notes, @notes, @room)
+  proof to_do.search_is_done(@case, old @notes, @notes, @room)
   clue
 }
 
@@ -237,7 +263,7 @@ pub fn Game.challenge(edit self, a: Entry, b: Entry) -> Challenge {
     }
   }
 
-  claim @has_made_mistake == (old @has_made_mistake or result is :both_could_be_true)
+  claim @minutes_wasted - old @minutes_wasted == old @minutes_left - @minutes_left
 
   // Being right costs no time, and being wrong unlocks nothing.
   claim if result is :succeeded(_) {
@@ -248,7 +274,7 @@ pub fn Game.challenge(edit self, a: Entry, b: Entry) -> Challenge {
 
   if can_both_be_true(a.fact, b.fact) {
     spend(edit @minutes_left, minutes_for_mistake)
-    @has_made_mistake = proof_only(true)
+    @minutes_wasted = proof_only(@minutes_wasted + (old @minutes_left - @minutes_left))
     return :both_could_be_true
   }
 
@@ -270,7 +296,7 @@ pub fn Game.challenge(edit self, a: Entry, b: Entry) -> Challenge {
     @case.own_up(fib, edit @notes)
   }
 
-  proof to_do.nothing_is_undone(old @notes, @notes)
+  proof to_do.nothing_is_undone(@case, old @notes, @notes)
   :succeeded(fresh)
 }
 

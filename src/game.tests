@@ -77,3 +77,10 @@ test "naming the thief too soon is only a lucky guess" {
   expect after_two_questions().verdict(:ben) == :lucky_guess
   expect after_two_questions().verdict(:gran) == :wrong
 }
+
+test "a tricky case has 40 minutes, and any question takes one of them" {
+  var current = Game.new(Mystery { ..samples.case(), level: :tricky })
+  expect current.minutes_left == 40 and current.walk(:east)
+  _ = current.ask(each(0..6))
+  expect current.minutes_left == 39
+}

@@ -2,19 +2,25 @@
 import random { Rng }
 import ./afternoon { Afternoon, Errand, Person, Time, family_size, time_count }
 import ./house { Direction, House, Room }
-import ./mystery { Fib, Motive, Mystery, Secret }
+import ./mystery { Fib, Level, Motive, Mystery, Secret }
 import ./solver
 
 const other_rooms: List<Room> = Room.all.filter(room => room != :kitchen)
 
-// The same number always gives the same case.
-pub fn case_numbered(number: u32) -> Mystery {
+// The same number and level always give the same case.
+pub fn case_numbered(number: u32, level: Level = :ordinary) -> Mystery {
   claim solver.is_fair(result)
   claim solver.is_fit_to_play(result)
 
-  var rng = random.new(number)
+  var rng = match level {
+    :ordinary => random.new(number)
+    :tricky => random.stream(number, 1)
+  }
+
   loop {
-    if draft(edit rng) is some(case) and is_puzzling(case) and solver.is_fair(case) { return case }
+    if draft(edit rng, level) is some(case) and is_puzzling(case) and solver.is_fair(case) {
+      return case
+    }
   }
 }
 
@@ -29,7 +35,7 @@ fn pick<T: Copy>(edit rng: Rng, choices: [T]) -> T {
   rng.choice(choices) else panic("there's always something to choose")
 }
 
-fn draft(edit rng: Rng) -> Mystery? {
+fn draft(edit rng: Rng, level: Level) -> Mystery? {
   plan = House.generate(edit rng)
   thief = pick(edit rng, Person.all)
 
@@ -52,6 +58,7 @@ fn draft(edit rng: Rng) -> Mystery? {
   clue_times[Int(trail[trail.size - 1])] = last_seen + 4
 
   Mystery {
+    level,
     plan,
     actual,
     fibs,

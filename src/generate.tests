@@ -9,7 +9,7 @@ test "every number gives a case with several secrets, and always the same one" (
 }
 
 test "the crumbs go through doors, and both ends have a clue about the cake" (number: u32) {
-  case = case_numbered(number)
+  case = case_numbered(number, each(Level.all))
   for step in 1..case.trail.size {
     expect case.plan.has_door(case.trail[step - 1], case.trail[step])
   }
@@ -19,13 +19,14 @@ test "the crumbs go through doors, and both ends have a clue about the cake" (nu
 }
 
 test "anyone can be the thief, at several times" {
-  cases = List.filled_by(60, number => case_numbered(u32(number)))
+  level = each(Level.all)
+  cases = List.filled_by(60, number => case_numbered(u32(number), level))
   expect Set.of(cases.map(case => case.actual.thief)).size == 6
   expect Set.of(cases.map(case => case.actual.taken_at)).size == 4
 }
 
 test "no two fibbers name the same room at the same time" (number: u32) {
-  fibs = case_numbered(number).fibs
+  fibs = case_numbered(number, each(Level.all)).fibs
   expect Set.of(fibs.map(fib => (fib.cover, fib.time))).size == fibs.size
 }
 
@@ -47,7 +48,7 @@ test "until someone confesses, there are three suspects and the thief's story ho
 }
 
 test "no note, even a confession, puts anyone in the kitchen as the cake goes" (number: u32) {
-  case = case_numbered(number)
+  case = case_numbered(number, each(Level.all))
   for entry in solver.all_evidence(case).entries {
     for (_, room, time) in placements(entry.fact) {
       expect (room, time) != (:kitchen, case.actual.taken_at)
@@ -55,15 +56,22 @@ test "no note, even a confession, puts anyone in the kitchen as the cake goes" (
   }
 }
 
-test "the two clues about the cake leave three times" (number: u32) {
-  case = case_numbered(number)
+test "the two clues about the cake leave three times, and every fib is about one" (number: u32) {
+  case = case_numbered(number, each(Level.all))
   :cake_there(seen) = case.clue(:kitchen).fact else panic("the kitchen's clue is about the cake")
   :cake_gone(hidden) = case.clue(case.hiding_place()).fact else panic("so is the last one")
   expect hidden - seen == 4 and seen < case.actual.taken_at < hidden
+  expect case.fibs.all(fib => seen < fib.time < hidden)
 }
 
 test "the thief sometimes has a harmless secret too" {
   cases = List.filled_by(60, number => case_numbered(u32(number)))
   with_secret = cases.count(case => case.fibs.count(fib => fib.person == case.actual.thief) == 2)
   expect 0 < with_secret < 60
+}
+
+test "a tricky case is always the same, and has its own house and afternoon" (number: u32) {
+  (tricky, ordinary) = (case_numbered(number, :tricky), case_numbered(number))
+  expect tricky.level == :tricky and tricky == case_numbered(number, :tricky)
+  expect tricky.plan != ordinary.plan and tricky.actual != ordinary.actual
 }

@@ -5,6 +5,11 @@ import ./house { Direction, House, Room }
 import ./notebook { Entry, Notebook, Source }
 import ./witness
 
+pub table Level | title: Str {
+  ordinary      | "Case"
+  tricky        | "Tricky case"
+}
+
 pub type Secret = late_present | card | song | dance | vase | balloons | nap | magic
 
 // Why the thief took the cake.
@@ -19,6 +24,7 @@ pub fn Fib.entry(self) -> Entry {
 }
 
 pub data Mystery {
+  level: Level = :ordinary,
   plan: House,
   actual: Afternoon,
   motive: Motive,
@@ -36,6 +42,13 @@ pub fn Mystery.hiding_place(self) -> Room {
 pub fn Mystery.crumbs_lead_to(self, room: Room) -> Room? {
   step = try @trail.find(room)
   @trail.get(step + 1)
+}
+
+// Whether she may have to ask about that time. A tricky case needs only the three that follow the
+// kitchen's clue.
+pub fn Mystery.matters(self, time: Time) -> Bool {
+  last_seen = @clue_times[Int(Room.kitchen)]
+  @level is :ordinary or last_seen < time <= last_seen + 3
 }
 
 pub fn Mystery.relative_in(self, room: Room) -> Person? {

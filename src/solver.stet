@@ -5,10 +5,12 @@ import ./house { Room }
 import ./mystery { Fib, Mystery }
 import ./notebook { Notebook, sure_ones_are_true }
 
-// Whether someone's notebook holds every clue and every answer.
+// Whether someone's notebook holds every clue, and every answer about a time that matters.
 pub spec fn has_open_evidence(case: Mystery, notes: Notebook) -> Bool {
   (every room: Room { notes.entries.has(case.clue(room)) }) and every person: Person {
-    every time: Time { notes.has_all(case.answer(person, time)) }
+    every time: Time {
+      if case.matters(time) { notes.has_all(case.answer(person, time)) }
+    }
   }
 }
 
@@ -31,7 +33,7 @@ pub spec fn clash(a: Fact, b: Fact) -> Bool {
   every possible: Afternoon { not (a.is_true_of(possible) and b.is_true_of(possible)) }
 }
 
-// The notebook after every search and every question, but before any challenge.
+// The notebook after every search and every question that matters, but before any challenge.
 pub fn open_evidence(case: Mystery) -> Notebook {
   claim result.crossed_out.is_empty()
   claim every hers: Notebook {
@@ -41,7 +43,9 @@ pub fn open_evidence(case: Mystery) -> Notebook {
   var notes = Notebook.new()
   for room in Room.all { notes.write([case.clue(room)]) }
   for person in Person.all {
-    for time in 0..time_count { notes.write(case.answer(person, time)) }
+    for time in 0..time_count {
+      if case.matters(time) { notes.write(case.answer(person, time)) }
+    }
   }
 
   notes
@@ -102,6 +106,15 @@ pub fn is_fair(case: Mystery) -> Bool {
   case.fibs.all(fib => can_own_up(fib, case.actual) and notes.crossed_out.has(fib.entry()))
     and notes.suspects() == [case.actual.thief]
     and can_be_investigated(case)
+    and (case.level is :ordinary or cake_clues_fit(case))
+}
+
+fn cake_clues_fit(case: Mystery) -> Bool {
+  claim if result and case.level is :tricky { crumbs_show_what_matters(case) }
+
+  :cake_there(seen) = case.clue(:kitchen).fact else return false
+  :cake_gone(hidden) = case.clue(case.hiding_place()).fact else return false
+  seen == case.clue_times[Int(Room.kitchen)] and hidden == seen + 4
 }
 
 // The solver takes every clue and answer without walking, but she has to go and get them.
@@ -114,7 +127,17 @@ fn can_be_investigated(case: Mystery) -> Bool {
 
 // What has to hold of every case that's played.
 pub spec fn is_fit_to_play(case: Mystery) -> Bool {
-  is_within_reach(case) and fibs_are_false(case) and is_solvable(case)
+  is_within_reach(case)
+    and fibs_are_false(case)
+    and is_solvable(case)
+    and (case.level is :ordinary or crumbs_show_what_matters(case))
+}
+
+// The clues at the two ends of the crumbs leave three times, and no other time matters.
+spec fn crumbs_show_what_matters(case: Mystery) -> Bool {
+  :cake_there(seen) = case.clue(:kitchen).fact else return false
+  :cake_gone(hidden) = case.clue(case.hiding_place()).fact else return false
+  hidden - seen == 4 and every time: Time { case.matters(time) == (seen < time < hidden) }
 }
 
 // She can walk to every room, and each relative is the one who answers in some room.

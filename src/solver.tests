@@ -50,3 +50,16 @@ test "a case is unfair if there's a relative whom she can't ask" {
   case.waiting_in[Int(Person.ben)] = case.waiting_in[Int(Person.mum)]
   expect not is_fair(case)
 }
+
+test "a tricky case is unfair if it needs a question about another time" {
+  var case = samples.case()
+  case.fibs.push(Fib { person: :gran, time: 4, cover: :hall, secret: :nap })
+  expect is_fair(case) and not is_fair(Mystery { ..case, level: :tricky })
+}
+
+test "a tricky case is unfair unless the clues about the cake leave three times" {
+  var case = Mystery { ..samples.case(), level: :tricky }
+  expect is_fair(case)
+  case.clue_times[Int(Room.laundry)] = each(2, 3, 5)
+  expect not is_fair(case)
+}

@@ -1,63 +1,77 @@
-// For proofs only: how long the questions and searches that are missing from a notebook would take.
+// For proofs only: how long it would take to add the searches, and the questions that matter, that
+// are missing from a notebook.
 import ./afternoon { Person, Time, time_count }
 import ./game { minutes_to_ask, minutes_to_search }
 import ./house { Room }
+import ./mystery { Mystery }
 import ./notebook { Notebook }
 
 const times: [Time; time_count] = [0, 1, 2, 3, 4, 5]
 
-spec fn questions_for(person: Person, notes: Notebook) -> Int {
-  times.count(time => not notes.has_answer(person, time))
+spec fn questions_for(case: Mystery, person: Person, notes: Notebook) -> Int {
+  times.count(time => case.matters(time) and not notes.has_answer(person, time))
 }
 
-spec fn questions(notes: Notebook) -> Int { Person.all.sum(person => questions_for(person, notes)) }
+spec fn questions(case: Mystery, notes: Notebook) -> Int {
+  Person.all.sum(person => questions_for(case, person, notes))
+}
 
 spec fn searches(notes: Notebook) -> Int { Room.all.count(room => not notes.has_clue(room)) }
 
-pub spec fn minutes_needed(notes: Notebook) -> Int {
+pub spec fn minutes_needed(case: Mystery, notes: Notebook) -> Int {
   opaque
 
   claim result >= 0
 
-  questions(notes) * minutes_to_ask + searches(notes) * minutes_to_search
+  questions(case, notes) * minutes_to_ask + searches(notes) * minutes_to_search
 }
 
-pub proof fn nothing_is_undone(before: Notebook, after: Notebook) {
+pub proof fn nothing_is_undone(case: Mystery, before: Notebook, after: Notebook) {
   require after.has_all(before.entries)
-  claim minutes_needed(after) <= minutes_needed(before)
+  claim minutes_needed(case, after) <= minutes_needed(case, before)
 
-  fewer_questions(before, after)
+  fewer_questions(case, before, after)
   fewer_searches(before, after)
 }
 
-pub proof fn question_is_done(before: Notebook, after: Notebook, person: Person, time: Time) {
+pub proof fn question_is_done(
+  case: Mystery,
+  before: Notebook,
+  after: Notebook,
+  person: Person,
+  time: Time,
+) {
   require after.has_all(before.entries), after.has_answer(person, time)
-  claim minutes_needed(after) <= minutes_needed(before)
+  claim minutes_needed(case, after) <= minutes_needed(case, before)
   claim before.has_answer(person, time)
-    or minutes_needed(after) <= minutes_needed(before) - minutes_to_ask
+    or not case.matters(time)
+    or minutes_needed(case, after) <= minutes_needed(case, before) - minutes_to_ask
 
   fewer_searches(before, after)
-  prove every other: Person { questions_for(other, after) <= questions_for(other, before) } by {
-    fewer_questions_for(other, before, after)
+  prove every other: Person {
+    questions_for(case, other, after) <= questions_for(case, other, before)
+  } by {
+    fewer_questions_for(case, other, before, after)
   }
 
-  if not before.has_answer(person, time) {
+  if case.matters(time) and not before.has_answer(person, time) {
     count_drops(
       times,
       time,
-      at => not after.has_answer(person, at),
-      at => not before.has_answer(person, at),
+      at => case.matters(at) and not after.has_answer(person, at),
+      at => case.matters(at) and not before.has_answer(person, at),
     )
-    prove questions(after) < questions(before) by { cases person }
+    prove questions(case, after) < questions(case, before) by { cases person }
   }
 }
 
-pub proof fn search_is_done(before: Notebook, after: Notebook, room: Room) {
+pub proof fn search_is_done(case: Mystery, before: Notebook, after: Notebook, room: Room) {
   require after.has_all(before.entries), after.has_clue(room)
-  claim minutes_needed(after) <= minutes_needed(before)
-  claim before.has_clue(room) or minutes_needed(after) <= minutes_needed(before) - minutes_to_search
+  claim minutes_needed(case, after) <= minutes_needed(case, before)
+  claim before.has_clue(room)
+    or minutes_needed(case, after) <= minutes_needed(case, before) - minutes_to_search
 
-  fewer_questions(before, after)
+  fewer_questions(case, before, after)
   fewer_searches(before, after)
   if not before.has_clue(room) {
     count_drops(
@@ -69,17 +83,19 @@ pub proof fn search_is_done(before: Notebook, after: Notebook, room: Room) {
   }
 }
 
-proof fn fewer_questions_for(person: Person, before: Notebook, after: Notebook) {
+proof fn fewer_questions_for(case: Mystery, person: Person, before: Notebook, after: Notebook) {
   require after.has_all(before.entries)
-  claim questions_for(person, after) <= questions_for(person, before)
+  claim questions_for(case, person, after) <= questions_for(case, person, before)
 }
 
-proof fn fewer_questions(before: Notebook, after: Notebook) {
+proof fn fewer_questions(case: Mystery, before: Notebook, after: Notebook) {
   require after.has_all(before.entries)
-  claim questions(after) <= questions(before)
+  claim questions(case, after) <= questions(case, before)
 
-  prove every other: Person { questions_for(other, after) <= questions_for(other, before) } by {
-    fewer_questions_for(other, before, after)
+  prove every other: Person {
+    questions_for(case, other, after) <= questions_for(case, other, before)
+  } by {
+    fewer_questions_for(case, other, before, after)
   }
 }
 
