@@ -31,9 +31,15 @@ spec fn Lead.is_new(self, current: Game) -> Bool {
   }
 }
 
+spec fn Lead.matters(self, current: Game) -> Bool {
+  if self is :ask(_, time) { current.case.matters(time) } else { true }
+}
+
 spec fn has_tried_everything(current: Game) -> Bool {
   (every room: Room { current.has_searched(room) }) and every person: Person {
-    every time: Time { current.has_asked(person, time) }
+    every time: Time {
+      if current.case.matters(time) { current.has_asked(person, time) }
+    }
   }
 }
 
@@ -43,9 +49,9 @@ pub fn next_step(current: Game) -> Hint {
   // There's always a hint to give.
   claim never panics
 
-  // Each step is one that she hasn't taken, and still can.
+  // Each step is one that she hasn't taken, and still can. None wastes a minute.
   claim if result is :investigate(lead) | :keep_looking(_, lead) {
-    lead.is_new(current) and current.minutes_left > 0
+    lead.is_new(current) and lead.matters(current) and current.minutes_left > 0
   }
 
   claim if result is :compare(room, time) {
@@ -86,8 +92,14 @@ pub fn next_step(current: Game) -> Hint {
     return :keep_looking(if current.has_every_secret() { :cake } else { :both }, lead)
   }
 
-  if not current.has_every_secret() { return :keep_looking(:secret, question_or_search(current)) }
-  :name_the_thief
+  if current.has_every_secret() { return :name_the_thief }
+
+  // She may have come across the cake by luck, and still not know which times matter.
+  if current.case.level is :tricky and crumbs(current) is some(lead) {
+    return :keep_looking(:secret, lead)
+  }
+
+  :keep_looking(:secret, question_or_search(current))
 }
 
 fn crumbs(current: Game) -> Lead? {
@@ -98,7 +110,7 @@ fn crumbs(current: Game) -> Lead? {
 fn question_or_search(current: Game) -> Lead {
   proved require not has_tried_everything(current)
   claim never panics
-  claim result.is_new(current)
+  claim result.is_new(current) and result.matters(current)
 
   known = current.notes.sure_facts()
   if open_question(current, time => could_have_gone_at(known, time)) is some(question) {
@@ -112,9 +124,10 @@ fn question_or_search(current: Game) -> Lead {
   open_question(current, _ => true) else panic("she hasn't tried everything")
 }
 
-fn open_question(current: Game, matters: fn(Time) -> Bool) -> Lead? {
+fn open_question(current: Game, is_wanted: fn(Time) -> Bool) -> Lead? {
   for time in 0..time_count {
-    if matters(time)
+    if current.case.matters(time)
+        and is_wanted(time)
         and Person.all.first_where(person => not current.has_asked(person, time)) is some(person) {
       return :ask(person, time)
     }

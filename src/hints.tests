@@ -4,6 +4,7 @@ import sha256
 import ./facts { can_both_be_true }
 import ./generate
 import ./house { Direction }
+import ./mystery { Fib, Mystery }
 import ./playthrough
 import ./samples
 
@@ -33,14 +34,17 @@ fn follow(edit current: Game, lead: Lead) {
   }
 }
 
-// She leaves out some of the 45 questions and searches, does the rest in any order, and catches
-// some of the fibs that she could.
-fn play_unaided(edit current: Game, left_out: Size, seed: Int) {
-  var jobs: List<Lead> = Room.all.map(room => Lead.search(room)), rng = random.new(seed)
-  for person in Person.all {
-    for time in 0..6 { jobs.push(:ask(person, time)) }
-  }
+const every_time: List<Time> = [0, 1, 2, 3, 4, 5]
 
+fn questions_about(times: [Time]) -> List<Lead> {
+  Person.all.flat_map(person => times.map(time => Lead.ask(person, time)))
+}
+
+// She leaves out some of the searches and the questions about these times, does the rest in any
+// order, and catches some of the fibs that she could.
+fn play_unaided(edit current: Game, times: [Time], left_out: Size, seed: Int) {
+  jobs = Room.all.map(room => Lead.search(room)) + questions_about(times)
+  var rng = random.new(seed)
   for job in rng.sample(jobs, jobs.size - left_out) {
     follow(edit current, job)
     for fib in solver.exposed_fibs(current.case, current.notes) {
@@ -67,7 +71,7 @@ fn check_hints_from(take start: Game) -> List<Hint> {
   }
 
   expect current.verdict(current.case.actual.thief) == :proved
-  expect current.has_found_cake() and current.minutes_left > 0
+  expect current.has_found_cake() and (current.minutes_left > 0 or current.case.level == :tricky)
   expect current.case.fibs.all(fib => fib.secret is none or current.has_caught(fib))
   given
 }
@@ -82,8 +86,50 @@ test "whatever she has done so far, each hint teaches her something, and they wi
   set_time_limit(120s)
   var current = Game.new(generate.case_numbered(number))
   _ = check_hints_from(current)
-  play_unaided(edit current, left_out, seed)
+  play_unaided(edit current, every_time, left_out, seed)
   _ = check_hints_from(current)
+}
+
+type TrickyJobCount = Int where 0 <= it <= 27
+type MistakeCount = Int where 0 <= it <= 2
+
+test "in a tricky case, she can waste four minutes, and the hints still win every star" (
+  number: u32,
+  left_out: TrickyJobCount,
+  mistakes: MistakeCount,
+  seed: Int,
+) {
+  set_time_limit(120s)
+  var current = Game.new(generate.case_numbered(number, :tricky)), rng = random.new(seed)
+  times = playthrough.three_times(current.case)
+  _ = check_hints_from(current)
+
+  idle_questions = questions_about(every_time.filter(time => not times.has(time)))
+  for question in rng.sample(idle_questions, 4 - 2 * mistakes) { follow(edit current, question) }
+  play_unaided(edit current, times, left_out, seed)
+  if current.notes.entries.is_empty() { _ = current.search() }
+  note = copy current.notes.entries[0]
+  for _ in 0..mistakes { expect current.challenge(note, note) == :both_could_be_true }
+  _ = check_hints_from(current)
+}
+
+test "in tricky cases 0 to 199, the hints make up for four questions about the wrong time" {
+  set_time_limit(120s)
+  var current = Game.new(generate.case_numbered(u32(each(0..200)), :tricky))
+  :cake_there(time) = current.search().fact else panic("the kitchen's clue is about the cake")
+  for person in Person.all[..4] { follow(edit current, :ask(person, time)) }
+  expect current.minutes_left == 34
+  _ = check_hints_from(current)
+}
+
+test "in a tricky case, the crumbs come first even if she has found the cake by luck" {
+  var case = Mystery { ..samples.case(), level: :tricky }
+  case.fibs.push(Fib { person: :dad, time: 3, cover: :lounge, secret: :nap })
+  var current = Game.new(case)
+  follow(edit current, :search(:laundry))
+  for question in questions_about([1, 2]) + [:ask(:mum, 3)] { follow(edit current, question) }
+  while next_step(current) is :compare(room, time) { challenge_square(edit current, room, time) }
+  expect next_step(current) == :keep_looking(:secret, :follow_crumbs(:kitchen))
 }
 
 test "with no time left, all that she can do is guess" {

@@ -7,6 +7,7 @@ import ./game { Game }
 import ./generate
 import ./hints
 import ./house { Direction, Room }
+import ./mystery { Level, Mystery }
 
 pub table back(direction: Direction) -> Direction {
   :north => :south
@@ -97,9 +98,23 @@ test "a thorough detective unlocks every secret and proves the case in time" (nu
   expect current.has_found_cake() and current.minutes_left == 6
 }
 
+// Lists the times between the two clues about the cake.
+pub fn three_times(case: Mystery) -> List<Time> {
+  :cake_there(seen) = case.clue(:kitchen).fact else panic("the kitchen's clue is about the cake")
+  :cake_gone(hidden) = case.clue(case.hiding_place()).fact else panic("so is the last one")
+  every_time: List<Time> = [0, 1, 2, 3, 4, 5]
+  every_time.filter(time => seen < time < hidden)
+}
+
 // A lead has to be new, and she has to have time for it.
 fn check_lead(current: Game, lead: hints.Lead) {
   expect current.minutes_left > 0
+  if current.case.level == :tricky {
+    expect (lead is :follow_crumbs(_))
+      == current.case.trail.any(room => not current.has_searched(room))
+    if lead is :ask(_, time) { expect three_times(current.case).has(time) }
+  }
+
   match lead {
     :follow_crumbs(room) => {
       expect room == :kitchen or current.knows_of_crumbs(room)
@@ -136,7 +151,7 @@ pub fn check_hint(current: Game) {
       expect left == [current.case.actual.thief]
       expect (missing is :cake | :both) == lacks_cake
         and (missing is :secret | :both) == lacks_secret
-      expect (lead is :follow_crumbs(_)) == lacks_cake
+      if current.case.level == :ordinary { expect (lead is :follow_crumbs(_)) == lacks_cake }
       check_lead(current, lead)
     }
     :name_the_thief => {
@@ -147,9 +162,9 @@ pub fn check_hint(current: Game) {
   }
 }
 
-// What the hour has been spent on. A job is a room, with the time that she asked about there, or
+// What her time has been spent on. A job is a room, with the time that she asked about there, or
 // none for a search.
-type Timesheet { minutes_left: Int = 60, done: List<(Room, Time?)> = [] }
+type Timesheet { minutes_left: Int, done: List<(Room, Time?)> = [] }
 
 // Returns false if the job is refused.
 fn Timesheet.start(edit self, job: (Room, Time?), minutes: Int) -> Bool {
@@ -165,8 +180,9 @@ test "a careless detective is charged the right time, and gets sound hints" (
   seed: Int,
 ) {
   set_time_limit(120s)
-  var current = Game.new(generate.case_numbered(number))
-  var sheet = Timesheet {}
+  (level, minutes) = each((Level.ordinary, 60), (Level.tricky, 40))
+  var current = Game.new(generate.case_numbered(number, level))
+  var sheet = Timesheet { minutes_left: minutes }
   var rng = random.new(seed)
   _ = current.search()
   _ = sheet.start((:kitchen, none), 2)
