@@ -1,3 +1,4 @@
+import ./notebook { Entry }
 import ./playthrough { clash, had_a_chance, placements }
 
 test "every number gives a case with several secrets, and always the same one" (number: u32) {
@@ -74,4 +75,66 @@ test "a tricky case is always the same, and has its own house and afternoon" (nu
   (tricky, ordinary) = (case_numbered(number, :tricky), case_numbered(number))
   expect tricky.level == :tricky and tricky == case_numbered(number, :tricky)
   expect tricky.plan != ordinary.plan and tricky.actual != ordinary.actual
+}
+
+test "tricky case 12 stays the same" {
+  case = case_numbered(12, :tricky)
+  expect (case.actual.thief, case.actual.taken_at, case.motive) == (:gran, 3, :nibble)
+  expect case.trail == [:kitchen, :playroom, :bedroom, :study]
+  expect case.fibs.map(fib => fib.person) == [:gran, :uncle, :auntie, :mum, :gran]
+}
+
+test "a tricky case has one or two shy relatives, besides three or four secrets" (number: u32) {
+  case = case_numbered(number, :tricky)
+  expect case.fibs.count(fib => fib.secret is not none) is 3 | 4
+
+  silent = case.fibs.filter(fib => fib.secret is none)
+  expect silent.size is 2 | 3 and Set.of(silent.map(fib => fib.person)).size == silent.size
+  expect silent.any(fib => (fib.person, fib.time) == (case.actual.thief, case.actual.taken_at))
+  expect Set.of(case.fibs.map(fib => (fib.person, fib.time))).size == case.fibs.size
+}
+
+// Lists every clue and answer, whether or not there would be time for them all.
+fn before_any_challenge(case: Mystery) -> List<Entry> {
+  var entries = Room.all.map(room => case.clue(room))
+  for person in Person.all {
+    for time in 0..6 { entries.append(case.answer(person, time)) }
+  }
+
+  entries
+}
+
+test "until someone confesses, a tricky case has three suspects too" (number: u32) {
+  sure = before_any_challenge(case_numbered(number, :tricky)).filter(entry => entry.is_sure())
+  known = sure.map(entry => entry.fact)
+  expect Person.all.count(person => had_a_chance(known, person)) >= 3
+}
+
+test "in tricky cases 0 to 199, the thief's story and a shy one fall in the same ways" {
+  set_time_limit(120s)
+  var cases = Map<(Text, Text), Set<Int>>()
+  for number in 0..200 {
+    case = case_numbered(u32(number), :tricky)
+    entries = before_any_challenge(case)
+    for fib in case.fibs.filter(fib => fib.secret is none) {
+      against = entries.filter(entry => clash(entry.fact, fib.entry().fact))
+      traits = [
+        if against.is_empty() { "holds" } else { "contradicted" },
+        if against.any(entry => entry.source is :clue(_)) { "by a clue" } else { "" },
+        if against.any(entry => entry.source is :said(_)) { "by a witness" } else { "" },
+        if fib.time == case.actual.taken_at { "as the cake goes" } else { "" },
+        if case.fibs.count(other => other.person == fib.person) == 2 { "secret" } else { "" },
+      ]
+      who = if fib.person == case.actual.thief { "thief" } else { "shy" }
+      for what in traits { _ = cases.get_or_insert((who, what), Set()).add(number) }
+    }
+  }
+
+  for who in ["thief", "shy"] {
+    for what in [
+      "holds", "contradicted", "by a clue", "by a witness", "as the cake goes", "secret",
+    ] {
+      expect (cases.get((Text(who), Text(what)))?.size else 0) >= 40
+    }
+  }
 }

@@ -16,7 +16,7 @@ pub type Secret = late_present | card | song | dance | vase | balloons | nap | m
 pub type Motive = cat | spelling | nibble | sunshine | sprinkles
 
 // `person` pretends to have been alone in `cover` at `time`. The thief's fib about the time of the
-// theft is the one with no `secret`.
+// theft has no `secret`, and nor has a shy relative's, so nothing here tells those two apart.
 pub data Fib { person: Person, time: Time, cover: Room, secret: Secret? }
 
 pub fn Fib.entry(self) -> Entry {
@@ -109,7 +109,7 @@ pub fn Mystery.clue(self, room: Room) -> Entry {
   Entry { source: :clue(room), fact }
 }
 
-// A fibber with a harmless secret says what really happened, but the thief doesn't.
+// A fibber with a harmless secret says what really happened, but the thief and the shy don't.
 pub fn Mystery.confession(self, fib: Fib) -> List<Entry> {
   claim never panics
   claim every entry in result {
