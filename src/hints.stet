@@ -3,6 +3,7 @@ import ./afternoon { Person, Time, time_count }
 import ./facts { could_have_gone_at }
 import ./game { Game }
 import ./house { Room }
+import ./mystery { Fib }
 import ./solver
 
 // A way to get more evidence.
@@ -67,11 +68,7 @@ pub fn next_step(current: Game) -> Hint {
     current.minutes_left == 0 or earns_every_star(current)
   }
 
-  // The thief's fib is kept for last, as it makes the best ending.
-  if solver.exposed_fibs(current.case, current.notes).min_by(fib => fib.secret is none)
-      is some(fib) {
-    return :compare(fib.cover, fib.time)
-  }
+  if fib_to_challenge(current) is some(fib) { return :compare(fib.cover, fib.time) }
 
   // No fib is left to challenge, so if a star is missing then so is a question or a search.
   prove if has_tried_everything(current) { earns_every_star(current) } by {
@@ -100,6 +97,16 @@ pub fn next_step(current: Game) -> Hint {
   }
 
   :keep_looking(:secret, question_or_search(current))
+}
+
+// An ordinary case keeps the thief's fib for last, as it makes the best ending. In a tricky case
+// that would give the thief away, so it goes by the notebook's grid.
+fn fib_to_challenge(current: Game) -> Fib? {
+  exposed = solver.exposed_fibs(current.case, current.notes)
+  match current.case.level {
+    :ordinary => exposed.min_by(fib => fib.secret is none)
+    :tricky => exposed.min_by(fib => (fib.time, Int(fib.cover)))
+  }
 }
 
 fn crumbs(current: Game) -> Lead? {

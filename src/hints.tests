@@ -132,6 +132,18 @@ test "in a tricky case, the crumbs come first even if she has found the cake by 
   expect next_step(current) == :keep_looking(:secret, :follow_crumbs(:kitchen))
 }
 
+test "in a tricky case, the fib that a hint picks doesn't depend on who the thief is" {
+  // Dad is shy about 3:30. Gran's word gives that away, and the Study's clue gives Ben away.
+  var case = Mystery { ..samples.case(), level: :tricky }
+  case.fibs.insert(each(0, 4), Fib { person: :dad, time: 3, cover: :lounge, secret: none })
+  case.clue_times[Int(Room.study)] = 2
+  var current = Game.new(case)
+  leads: List<Lead> = [:ask(:dad, 3), :ask(:gran, 3), :ask(:ben, 2), :search(:study)]
+  for lead in leads { follow(edit current, lead) }
+  expect solver.exposed_fibs(current.case, current.notes).size == 2
+  expect next_step(current) == :compare(:study, 2)
+}
+
 test "with no time left, all that she can do is guess" {
   var current = Game.new(samples.case())
   clue = current.search()

@@ -141,6 +141,13 @@ pub fn check_hint(current: Game) {
   (lacks_cake, lacks_secret) = (not current.has_found_cake(), unlocked < secrets)
   hint = hints.next_step(current)
   expect (hint is :compare(_, _)) == not contradicted.is_empty()
+  if current.case.level == :tricky and hint is :compare(room, time) {
+    for entry in contradicted {
+      (_, place, at) = placements(entry.fact)[0]
+      expect time < at or (time == at and Int(room) <= Int(place))
+    }
+  }
+
   match hint {
     :compare(room, time) => expect contradicted.any(entry => entry.square() == (:room(room), time))
     :investigate(lead) => {
