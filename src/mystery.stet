@@ -59,6 +59,9 @@ pub fn Mystery.fib_by(self, person: Person, time: Time) -> Fib? {
   @fibs.first_where(fib => fib.person == person and fib.time == time)
 }
 
+// Only the ending may ask this. Until then, a shy relative has to pass for the thief.
+pub fn Mystery.is_shy(self, fib: Fib) -> Bool { fib.secret is none and fib.person != @actual.thief }
+
 pub spec fn Mystery.true_or_fibs(self, entries: [Entry]) -> Bool {
   every entry in entries {
     entry.fact.is_true_of(@actual) or any fib in @fibs { fib.entry() == entry }

@@ -234,6 +234,17 @@ pub fn last_speech(text: Str) -> (Person, Time, Room) {
   (people[0], times[0], rooms[0])
 }
 
+// Reads the ending's last paragraph, and returns where each shy relative really was.
+pub fn shy_relatives(text: Str) -> List<(Person, Room, Time)> {
+  (told, some(_)) = text.cut_text("Grandpa laughs") else panic("there's no party: {text}")
+  told.split_text(". ").filter(sentence => sentence != "").map(sentence => {
+    Wording { form, people, rooms, times } = wording(sentence)
+    expect form.starts_with("Shy WHO was in the WHERE at WHEN, ")
+    expect people.size == 1 and rooms.size == 1 and times.size == 1
+    (people[0], rooms[0], times[0])
+  })
+}
+
 fn lead(text: Str) -> Lead {
   Wording { form, people, rooms, times } = wording(text)
   match form {

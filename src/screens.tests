@@ -1,5 +1,6 @@
 // Runs the view with no terminal, for the tests of each page.
 import extra/term_ui as ui
+import extra/tui { Frame }
 import ./app { App }
 import ./samples
 import ./view
@@ -13,10 +14,15 @@ pub const left = "\x1b[D"
 pub fn after(keys: Str) -> Text { after_in(App.for_case(7, samples.case()), keys) }
 
 pub fn after_in(take start: App, keys: Str) -> Text {
-  var state = start, session = ui.Session.new((80, 24))
-  session.send_keys("\r{keys}", uses_alt: false)
-  frame = session.render((edit provider) => with ui.View = edit provider { view.show(edit state) })
-  frame.text()
+  var state = start
+  frame_of(edit state, "\r{keys}").text()
+}
+
+// Returns what she sees, with its colors, after these keys are typed on the page that's open.
+pub fn frame_of(edit state: App, keys: Str = "") -> Frame {
+  var session = ui.Session.new((80, 24))
+  session.send_keys(keys, uses_alt: false)
+  session.render((edit provider) => with ui.View = edit provider { view.show(edit state) })
 }
 
 pub data Panel { title: Text, lines: List<Text> }

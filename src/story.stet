@@ -146,12 +146,30 @@ table reason(motive: Motive) -> Str {
   :sprinkles => "I wanted to add a few sprinkles, and the lid came off the jar"
 }
 
+// What a shy relative was doing. The ending has room for one line on each.
+table embarrassments(person: Person) -> [Str; 3] {
+  :mum    => ["singing into a hairbrush", "bouncing on your space hopper", "telling a pot plant her troubles"]
+  :dad    => ["counting his grey hairs", "pretending to be a spy", "hiding from a very small moth"]
+  :gran   => ["playing air guitar", "practising her burps", "hunting for glasses she had on"]
+  :uncle  => ["stuck inside his own jumper", "combing his eyebrows", "crying over a picture book"]
+  :auntie => ["practising a royal wave", "stuck in a yoga pose", "losing at snap to herself"]
+  :ben    => ["cuddling his old blanket", "drawing on a moustache", "writing a poem about kittens"]
+}
+
+fn embarrassment(case: Mystery, fib: Fib) -> Text {
+  room = case.actual.room_of(fib.person, fib.time)
+  deed = embarrassments(fib.person)[fib.time % 3]
+  "Shy {fib.person.title} was in the {room.title} at {clock(fib.time)}, {deed}."
+}
+
 // Returns a title, and what happens.
 pub fn ending(current: Game, accused: Person) -> (Text, List<Text>) {
   case = current.case
   thief = case.actual.thief
   owning_up = "\"It was me,\" says {thief.title}. \"I took it at {clock(case.actual.taken_at)}. {reason(case.motive)}. So I hid it in the {case.hiding_place().title}. I'm sorry!\""
-  party = "Grandpa laughs until his hat falls off, and says it's his best cake ever."
+  blushes = case.fibs.filter(fib => case.is_shy(fib)).map(fib => "{embarrassment(case, fib)} ")
+  party =
+    "{blushes.join("")}Grandpa laughs until his hat falls off, and says it's his best cake ever."
   match current.verdict(accused) {
     :proved => (
       "Case closed!",

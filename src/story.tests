@@ -1,5 +1,6 @@
 import ./facts { Fact }
 import ./generate
+import ./mystery { Level }
 import ./reader
 import ./samples
 
@@ -47,7 +48,7 @@ test "every hint that could be given reads back as its step" {
 }
 
 test "what she reads in a search is true, and the crumbs lead to the cake" (number: u32) {
-  case = generate.case_numbered(number)
+  case = generate.case_numbered(number, each(Level.all))
   for room in Room.all {
     passage = search(case, room, case.clue(room))
     (fact, next) = reader.search(room, passage)
@@ -58,7 +59,7 @@ test "what she reads in a search is true, and the crumbs lead to the cake" (numb
 }
 
 test "what she hears in an interview is true, unless it's a fib" (number: u32) {
-  case = generate.case_numbered(number)
+  case = generate.case_numbered(number, each(Level.all))
   for person in Person.all {
     for time in 0..6 {
       answer = case.answer(person, time)
@@ -71,7 +72,7 @@ test "what she hears in an interview is true, unless it's a fib" (number: u32) {
 }
 
 test "all that she hears in a confession is true" (number: u32) {
-  case = generate.case_numbered(number)
+  case = generate.case_numbered(number, each(Level.all))
   for fib in case.fibs {
     heard = reader.confession(challenge(case, :succeeded([fib])).1)
     expect (heard.person, heard.time, heard.denied) == (fib.person, fib.time, fib.cover)
@@ -84,11 +85,15 @@ test "all that she hears in a confession is true" (number: u32) {
 }
 
 test "whoever is accused, the thief's last speech tells what really happened" (number: u32) {
-  case = generate.case_numbered(number)
+  case = generate.case_numbered(number, each(Level.all))
   for accused in Person.all {
     (_, passage) = ending(Game.new(case), accused)
     expect reader.last_speech(passage[1])
       == (case.actual.thief, case.actual.taken_at, case.trail[case.trail.size - 1])
+
+    shy = case.fibs.filter(fib => fib.secret is none and fib.person != case.actual.thief)
+    expect reader.shy_relatives(passage[2])
+      == shy.map(fib => (fib.person, case.actual.room_of(fib.person, fib.time), fib.time))
 
     // With an empty notebook, a right guess has ruled out nobody else.
     expect reader.wording(passage[0]).people
@@ -98,4 +103,19 @@ test "whoever is accused, the thief's last speech tells what really happened" (n
         [accused]
       }
   }
+}
+
+test "whatever a shy relative was doing, it reads back and takes one line of the ending" {
+  (person, time) = (each(Person.all), each(0..6))
+  var case = samples.case()
+  case.actual.rooms[Int(person)][time] = if (person, time) == (:ben, 2) {
+    :kitchen
+  } else {
+    :playroom
+  }
+
+  line = embarrassment(case, Fib { person, time, cover: :hall, secret: none })
+  expect line.size <= 76
+  expect reader.shy_relatives("{line} Grandpa laughs")
+    == [(person, case.actual.room_of(person, time), time)]
 }
