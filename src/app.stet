@@ -5,7 +5,7 @@ import ./game { Game, Refusal }
 import ./generate
 import ./hints
 import ./house { Direction }
-import ./mystery { Mystery }
+import ./mystery { Level, Mystery }
 import ./notebook { Entry }
 import ./solver
 import ./story
@@ -27,7 +27,9 @@ pub type App {
   // Only a fair case is ever played.
   claim solver.is_fit_to_play(@game.case)
 
-pub fn App.new(number: u32) -> App { App.for_case(number, generate.case_numbered(number)) }
+pub fn App.new(number: u32, level: Level = :ordinary) -> App {
+  App.for_case(number, generate.case_numbered(number, level))
+}
 
 pub fn App.for_case(number: u32, case: Mystery) -> App {
   proved require solver.is_fit_to_play(case)

@@ -46,7 +46,7 @@ pub fn ending(edit state: App, accused: Person) {
   stars(state.game, accused)
   look.key_bar([("p", "play the next case"), ("q", "quit")])
 
-  if keys.letter('p') { state = App.new(state.number +% 1) }
+  if keys.letter('p') { state = App.new(state.number +% 1, state.game.case.level) }
 }
 
 fn real_afternoon(case: Mystery) {

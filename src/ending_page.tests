@@ -61,3 +61,7 @@ test "the ending tells what a shy relative was doing, and marks their fib as it 
   expect style_of(frame, "Laundry*") == style_of(frame, "Bedroom*")
   expect style_of(frame, "Laundry*") != style_of(frame, "Kitchen*")
 }
+
+test "the next case keeps the level" {
+  expect after_in(App.new(7, :tricky), "sa1\rp\r") == after_in(App.new(8, :tricky), "")
+}

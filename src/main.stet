@@ -1,4 +1,4 @@
-// cake [--case NUMBER]
+// cake [--tricky] [--case NUMBER]
 //
 // Who Took the Cake, a detective game for the terminal.
 import cli
@@ -7,11 +7,13 @@ import screen_io { ScreenIo }
 import terminal
 import extra/term_ui as ui
 import ./app { App }
+import ./mystery { Level }
 import ./view
 
 // Find out who took the birthday cake, before the party starts.
 data Options {
-  case: u32?,  // play this case, and not a random one
+  case: u32?,    // play this case, and not a random one
+  tricky: Bool,  // play a tricky case, with less time and some shy relatives
 }
 
 Options is cli.Cli { case as "--case NUMBER" }
@@ -39,7 +41,8 @@ fn run_on_screen(edit app: App) -> ui.Ending {
 
 fn main() -> u8 {
   options = cli.read<Options>("cake") catch e { return cli.report(e) }
-  var app = App.new(options.case else u32(Random.below(random_cases)))
+  level: Level = if options.tricky { :tricky } else { :ordinary }
+  var app = App.new(options.case else u32(Random.below(random_cases)), level)
   ending = run_on_screen(edit app) catch e {
     return io.report(1, "cake: can't use the terminal: {e}")
   }

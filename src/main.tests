@@ -35,6 +35,15 @@ test "--case chooses the case" {
   expect main() == 0 and Stdout.out.contains("Case 4294967295")
 }
 
+test "--tricky starts a tricky case, with or without --case" {
+  run_as_written()
+  has_number = each(true, false)
+  Env.arguments = if has_number { ["--tricky", "--case", "12"] } else { ["--tricky"] }
+  Stdin.after(1s, "q")
+  expect main() == 0
+  expect Stdout.out.contains(if has_number { "Tricky case 12" } else { "Tricky case " })
+}
+
 test "a case number that's out of range is refused" {
   run_as_written()
   Env.arguments = ["--case", each("-1", "4294967296", "cake")]

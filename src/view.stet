@@ -88,8 +88,7 @@ fn heading(state: App) {
   minutes = state.game.minutes_left
   ui.row(gap: 2, padding: (1, 0), () => {
     ui.label("WHO TOOK THE CAKE?", style: look.golden)
-    ui.label("Case {state.number}", style: look.faint)
-    ui.spacer()
+    ui.label("{state.game.case.level.title} {state.number}", style: look.faint, width: :fill)
     ui.label(
       if minutes == 0 {
         "Ding dong! Time to name the thief."

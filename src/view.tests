@@ -228,3 +228,15 @@ test "every note in a full notebook can be read and picked, and each ending fits
       == (person == state.game.case.actual.thief)
   }
 }
+
+test "the longest heading fits" {
+  var state = App.new(4294967295, :tricky), rng = random.new(1)
+  while state.game.minutes_left > 0 {
+    state.walk(Direction.all[rng.below(4)])
+    state.search()
+    for time in 0..6 { state.ask(time) }
+  }
+
+  expect whole_screen(edit state).lines()[0]
+    == " WHO TOOK THE CAKE?  Tricky case 4294967295  Ding dong! Time to name the thief."
+}

@@ -4,6 +4,7 @@ import ./app { App }
 import ./game { minutes_for_mistake, minutes_to_ask, minutes_to_search }
 import ./keys
 import ./look
+import ./mystery { Level }
 
 const cake = [
   "    i  i  i",
@@ -53,9 +54,20 @@ pub fn show(edit state: App) {
     })
   })
 
-  look.key_bar([("Enter", "investigate"), ("?", "see this page again later"), ("q", "quit")])
+  can_switch = state.game.notes.entries.is_empty()
+  (other, offer) = other_level(state.game.case.level)
+  var offered: List<(Str, Str)> = [("Enter", "investigate"), ("?", "see this page again later")]
+  if can_switch { offered.push(("t", offer)) }
+  offered.push(("q", "quit"))
+  look.key_bar(offered)
 
   if keys.carry_on() { state.page = :house }
+  if can_switch and keys.letter('t') { state = App.new(state.number, other) }
+}
+
+table other_level(level: Level) -> (Level, Str) {
+  :ordinary => (:tricky, "tricky case")
+  :tricky   => (:ordinary, "ordinary case")
 }
 
 fn instruction(key: Str, action: Str) {

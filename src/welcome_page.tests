@@ -1,6 +1,29 @@
-import ./screens { after, right }
+import ./screens { after, frame_of, right }
 
 test "the rules let her believe Gran, who owns up to having been alone" {
   expect after("{right}3{right}3n12\r").contains("I was alone in the Bedroom")
   expect after("?").contains("What a fibber owns up to is always true")
+}
+
+test "t switches to the other level's case, until she has a note" {
+  var state = App.new(12, :tricky)
+  (first, case) = (frame_of(edit state).text(), copy state.game.case)
+  expect first.contains("Tricky case 12") and first.contains("Party in 40 minutes")
+  expect first.contains(" t ordinary case")
+
+  other = frame_of(edit state, "t").text()
+  expect other.contains("Case 12") and other.contains("Party in 60 minutes")
+  expect other.contains(" t tricky case") and state.game.case == App.new(12).game.case
+  expect frame_of(edit state, "t").text() == first and state.game.case == case
+
+  expect frame_of(edit state, "\rs").text().contains("Party in 38 minutes")
+  rules_again = frame_of(edit state, "?").text()
+  expect not rules_again.contains(" t ") and frame_of(edit state, "t").text() == rules_again
+  expect rules_again.contains("Tricky case 12") and rules_again.contains("Party in 38 minutes")
+  expect state.game.case == case and state.game.notes.entries.size == 1
+}
+
+test "she can still switch after a walk, but only from the page of rules" {
+  expect after("{right}t") == after(right)
+  expect after("{right}?T").contains("Tricky case 7")
 }
