@@ -1,7 +1,7 @@
 // The first page, which sets the scene and gives the rules that her reasoning can rely on.
 import extra/term_ui as ui
 import ./app { App }
-import ./game { minutes_for_mistake, minutes_to_ask, minutes_to_search }
+import ./game { minutes_for_mistake, minutes_to_ask, minutes_to_party, minutes_to_search }
 import ./keys
 import ./look
 import ./mystery { Level }
@@ -22,22 +22,44 @@ const rules = [
   "What a fibber owns up to is always true, even if they say they were alone.",
 ]
 
+const tricky_rules = [
+  "The crumbs show which times matter, so follow them before you ask around.",
+  "Someone who won't say where they were may be innocent, and just shy.",
+]
+
+fn opening(level: Level) -> List<Text> {
+  minutes = minutes_to_party(level)
+  match level {
+    :ordinary => [
+      "It's five o'clock. Grandpa's party starts in an hour, and his birthday cake has VANISHED!",
+      "Six relatives were home all afternoon. Luckily, you've just come in, and you have a brand new notebook.",
+    ]
+    :tricky => [
+      "It's twenty past five. Grandpa's party starts in {minutes} minutes, and his birthday cake has VANISHED!",
+      "Six relatives were home all afternoon. You have a brand new notebook, but {minutes} minutes are too few to ask everything.",
+    ]
+  }
+}
+
 pub fn show(edit state: App) {
-  ui.column(height: :fill, gap: 1, padding: (1, 1), () => {
+  level = state.game.case.level
+
+  // A tricky case's two extra rules take the place of the margins above and below.
+  ui.column(height: :fill, gap: 1, padding: (1, if level is :tricky { 0 } else { 1 }), () => {
     ui.row(gap: 3, () => {
       ui.column(width: :fixed(15), () => {
         for line in cake { ui.label(line, style: look.golden) }
       })
 
-      ui.column(width: :fill, () => look.passage([
-        "It's five o'clock. Grandpa's party starts in an hour, and his birthday cake has VANISHED!",
-        "Six relatives were home all afternoon. Luckily, you've just come in, and you have a brand new notebook.",
-      ]))
+      ui.column(width: :fill, () => look.passage(opening(level)))
     })
 
     ui.column(() => {
       ui.label("What every detective knows", style: look.strong)
       for rule in rules { ui.label("• {rule}") }
+      if level is :tricky {
+        for rule in tricky_rules { ui.label("• {rule}") }
+      }
     })
 
     ui.column(() => {
@@ -55,7 +77,7 @@ pub fn show(edit state: App) {
   })
 
   can_switch = state.game.notes.entries.is_empty()
-  (other, offer) = other_level(state.game.case.level)
+  (other, offer) = other_level(level)
   var offered: List<(Str, Str)> = [("Enter", "investigate"), ("?", "see this page again later")]
   if can_switch { offered.push(("t", offer)) }
   offered.push(("q", "quit"))

@@ -27,3 +27,19 @@ test "she can still switch after a walk, but only from the page of rules" {
   expect after("{right}t") == after(right)
   expect after("{right}?T").contains("Tricky case 7")
 }
+
+test "a tricky case's page of rules says what's different, and leaves nothing out" {
+  var state = App.new(12, :tricky)
+  screen = frame_of(edit state).text()
+  prose = screen.lines()[1..6].map(line => line[min(19, line.size)..]).join(" ")
+  expect prose.contains("It's twenty past five. Grandpa's party starts in 40 minutes")
+  expect prose.contains("40 minutes are too few to ask everything.")
+  expect screen.contains("The crumbs show which times matter")
+  expect screen.contains("Someone who won't say where they were may be innocent")
+  expect not screen.contains("hour") and not screen.contains("…")
+
+  // Below the opening, it has all that an ordinary case's page does.
+  ordinary = frame_of(edit state, "t").text()
+  expect ordinary.lines()[7..23].all(line => screen.lines().has(line))
+  expect not ordinary.contains("shy") and not ordinary.contains("40")
+}
