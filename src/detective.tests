@@ -6,6 +6,7 @@ import ./afternoon { Afternoon, Person, Time }
 import ./app { App }
 import ./hints { Hint, Lead }
 import ./house { Direction, Room }
+import ./mystery { Level }
 import ./notebook { Entry }
 import ./playthrough { back, clash, had_a_chance, placements }
 import ./reader
@@ -16,14 +17,16 @@ type Detective {
   state: App,
   session: ui.Session,
   screen: Text = "",
-  promised: List<reader.Evidence> = [],  // She believes only what the page of rules says she can.
+  promised: List<reader.Evidence> = [],    // She believes only what the page of rules says she can.
+  times: List<Time> = [0, 1, 2, 3, 4, 5],  // What she asks about.
   visited: List<Room> = [],
   heard: List<Entry> = [],
   taken_back: List<Entry> = [],
+  would_not_say: List<Person> = [],
 }
 
-fn Detective.new(number: u32) -> Detective {
-  var her = Detective { state: App.new(number), session: ui.Session.new((80, 24)) }
+fn Detective.new(number: u32, level: Level = :ordinary) -> Detective {
+  var her = Detective { state: App.new(number, level), session: ui.Session.new((80, 24)) }
   her.press("")
   her.promised = reader.promises(her.screen)
   her.press("\r")
@@ -51,10 +54,13 @@ table arrow(direction: Direction) -> Str {
 
 fn Detective.relative(self) -> Person? { reader.wording(panels(@screen)[0].title).people.first() }
 
-fn Detective.search(edit self) {
+// Returns where any crumbs lead.
+fn Detective.search(edit self) -> Room? {
   room = @room()
   @press("s")
-  @heard.push(Entry { source: :clue(room), fact: reader.search(room, @story().passage()).0 })
+  (fact, next) = reader.search(room, @story().passage())
+  _ = @heard.push_unique(Entry { source: :clue(room), fact })
+  next
 }
 
 fn Detective.ask(edit self, person: Person, time: Time) {
@@ -66,10 +72,10 @@ fn Detective.ask(edit self, person: Person, time: Time) {
 
 fn Detective.investigate_room(edit self) {
   @visited.push(@room())
-  @search()
+  _ = @search()
 
   person = @relative() else return
-  for time in 0..6 {
+  for time in copy @times {
     @check_ask_panel(person)
     @ask(person, time)
   }
@@ -150,6 +156,8 @@ fn Detective.catch_fib(edit self, a: Entry, b: Entry) {
   @taken_back.push(fib)
   if alone_in is some(room) {
     @heard.push(Entry { source: :confessed(person), fact: :only([person], room, time) })
+  } else {
+    @would_not_say.push(person)
   }
 
   @press("\rn")
@@ -328,12 +336,14 @@ test "the screen never misleads a child who reads it, and she wins every star" (
   is_eager: Bool,
 ) {
   set_time_limit(120s)
-  var her = Detective.new(number)
+  (level, minutes) = each((Level.ordinary, 6), (Level.tricky, 4))
+  var her = Detective.new(number, level)
+  if level == :tricky { her.learn_the_times() }
   her.tour(is_eager)
   if not is_eager { her.check_lists() }
   her.challenge_all()
   if is_eager { her.check_lists() }
-  expect her.visited.size == 9 and her.screen.contains("Party in 6 minutes")
+  expect her.visited.size == 9 and her.screen.contains("Party in {minutes} minutes")
   expect her.heard == her.state.game.notes.entries
 
   actual = her.actual()
@@ -355,6 +365,14 @@ test "the screen never misleads a child who reads it, and she wins every star" (
 fn Detective.wander_until(edit self, has_arrived: fn(Detective) -> Bool) {
   var rng = random.new(1)
   while not has_arrived(self) { @press(arrow(Direction.all[rng.below(4)])) }
+}
+
+// Follows the crumbs, and from then on asks only about the times between their two clues.
+fn Detective.learn_the_times(edit self) {
+  while @search() is some(next) { @wander_until(her => her.room() == next) }
+  (:cake_there(seen), :cake_gone(hidden)) = (@heard[0].fact, @heard[@heard.size - 1].fact)
+    else panic("both ends have a clue about the cake")
+  @times.retain(time => seen < time < hidden)
 }
 
 // She asks in the notebook, where the hint's box is the only panel.
@@ -380,7 +398,7 @@ fn Detective.follow(edit self, lead: Lead) {
   match lead {
     :follow_crumbs(room) | :search(room) => {
       @wander_until(her => her.room() == room)
-      @search()
+      _ = @search()
     }
     :ask(person, time) => {
       @wander_until(her => her.relative() == person)
@@ -504,4 +522,59 @@ test "in case 2, once the hour is up, the hint only says to name the thief" {
   expect her.screen.contains("Ding dong!") and her.hint() == :name_the_thief
   her.press("n")
   expect her.accuse(:auntie) == ["Every secret"]
+}
+
+test "in a tricky case, the hints on the screen lead her to every star" (number: u32) {
+  set_time_limit(120s)
+  var her = Detective.new(number, :tricky)
+  expect her.follow_hints().last() == :name_the_thief
+  expect her.accuse(her.actual().thief) == []
+}
+
+test "in tricky case 0, all 36 questions leave time for only two searches" {
+  var her = Detective.new(0, :tricky)
+  for person in Person.all {
+    for time in 0..6 { her.follow(:ask(person, time)) }
+  }
+
+  expect her.screen.contains("Party in 4 minutes")
+  her.follow(:search(:kitchen))
+  her.follow(:search(:hall))
+  her.wander_until(she => she.room() == :study)
+  her.press("s")
+  expect her.story().passage()[0].contains("no time for that, because the party is starting")
+
+  her.check_lists()
+  her.challenge_all()
+  expect not her.taken_back.is_empty()
+  her.press("a{Int(her.actual().thief) + 1}\r")
+  expect her.screen.contains("★ Named the thief")
+}
+
+// The panel with the counts of secrets and notes.
+fn Detective.counts(self) -> Panel {
+  panels(@screen).first_where(panel => panel.title == "So far") else panic("there are no counts")
+}
+
+test "in tricky case 0, a shy fib counts for nothing, and naming its teller is wrong" {
+  var her = Detective.new(0, :tricky)
+  her.learn_the_times()
+  her.tour(false)
+  while her.next_clash() is some((a, b)) {
+    (counts, silent) = (her.counts(), her.would_not_say.size)
+    her.catch_fib(a, b)
+    expect (her.counts() == counts) == (her.would_not_say.size > silent)
+  }
+
+  her.check_lists()
+  shy = her.would_not_say.filter(person => person != her.actual().thief)
+  her.press("a{Int(shy[0]) + 1}\r")
+  expect her.story().title == "Not this time"
+  expect reader.last_speech(her.story().passage()[1]).0 == her.actual().thief
+  told_of = reader.shy_relatives(her.story().passage()[2]).map(((person, _, _)) => person)
+  expect Set.of(told_of) == Set.of(shy)
+  expect her.screen.contains("☆ Named the thief   ☆ Proved it   ★ Found the cake   ★ Every secret")
+
+  her.press("p")
+  expect her.screen.contains("Tricky case 1 ") and her.screen.contains("Party in 40 minutes")
 }

@@ -8,6 +8,7 @@ import ./generate
 import ./hints
 import ./house { Direction, Room }
 import ./mystery { Level, Mystery }
+import ./story
 
 pub table back(direction: Direction) -> Direction {
   :north => :south
@@ -16,16 +17,16 @@ pub table back(direction: Direction) -> Direction {
   :east  => :west
 }
 
-// Searches each room and asks each question, and ends where she began.
-fn tour(edit current: Game) {
+// Searches each room and asks about each of these times, and ends where she began.
+fn tour(edit current: Game, times: [Time]) {
   _ = current.search()
-  for time in 0..6 {
+  for time in times {
     _ = current.ask(time) catch :nobody_here {}
   }
 
   for direction in Direction.all {
     if not current.walk(direction) { continue }
-    if not current.has_searched(current.room) { tour(edit current) }
+    if not current.has_searched(current.room) { tour(edit current, times) }
     expect current.walk(back(direction))
   }
 }
@@ -68,7 +69,7 @@ pub fn had_a_chance(known: [Fact], person: Person) -> Bool {
 test "a thorough detective unlocks every secret and proves the case in time" (number: u32) {
   set_time_limit(120s)
   var current = Game.new(generate.case_numbered(number))
-  tour(edit current)
+  tour(edit current, [0, 1, 2, 3, 4, 5])
   expect current.verdict(current.case.actual.thief) == :lucky_guess
 
   // Confessions add entries, which get their turn too.
@@ -104,6 +105,33 @@ pub fn three_times(case: Mystery) -> List<Time> {
   :cake_gone(hidden) = case.clue(case.hiding_place()).fact else panic("so is the last one")
   every_time: List<Time> = [0, 1, 2, 3, 4, 5]
   every_time.filter(time => seen < time < hidden)
+}
+
+test "in tricky cases 0 to 199, 36 minutes catch every fib and leave only the thief" {
+  set_time_limit(120s)
+  var current = Game.new(generate.case_numbered(u32(each(0..200)), :tricky))
+  tour(edit current, three_times(current.case))
+
+  var would_not_say = Set<Person>(), next = 0
+  while next < current.notes.entries.size {
+    a = copy current.notes.entries[next]
+    for b in current.notes.entries[..next].filter(other => clash(a.fact, other.fact)) {
+      outcome = current.challenge(a, b)
+      if outcome is :succeeded([fib])
+          and story.challenge(current.case, outcome).1[1].contains("I'd rather not say") {
+        expect would_not_say.add(fib.person)
+      }
+    }
+
+    next += 1
+  }
+
+  thief = current.case.actual.thief
+  expect current.minutes_left == 4 and current.case.fibs.all(fib => current.has_caught(fib))
+  expect would_not_say.size is 2 | 3 and would_not_say.has(thief)
+  expect Person.all.filter(person => had_a_chance(current.notes.sure_facts(), person)) == [thief]
+  expect current.verdict(thief) == :proved
+  expect current.has_found_cake() and current.has_every_secret()
 }
 
 // A lead has to be new, and she has to have time for it.
