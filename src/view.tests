@@ -2,9 +2,11 @@ import random
 import ./afternoon { Person }
 import ./facts { can_both_be_true }
 import ./house { Direction, Room }
+import ./mystery { Level, Motive, Mystery }
 import ./samples
-import ./screens { after, left, right, up }
+import ./screens { after, left, panels, right, up }
 import ./solver
+import ./story
 import ./words
 
 fn render(edit session: ui.Session, edit state: App) -> Text {
@@ -105,7 +107,7 @@ test "the question about quitting stays while the window changes size" {
 
 test "whatever she presses, nothing on the screen is cut off" (number: u32, choices: List<u8>) {
   set_time_limit(120s)
-  var state = App.new(number), session = ui.Session.new((80, 24))
+  var state = App.new(number, each(Level.all)), session = ui.Session.new((80, 24))
   expect not render(edit session, edit state).contains("…")
   for choice in choices {
     events = session.active_events()
@@ -175,7 +177,10 @@ fn gather_everything(edit state: App) {
   while not Room.all.all(room => state.game.has_searched(room)) {
     state.walk(Direction.all[rng.below(4)])
     if state.game.has_searched(state.game.room) { continue }
-    for time in 0..6 { state.ask(time) }
+    for time in 0..6 {
+      if state.game.case.matters(time) { state.ask(time) }
+    }
+
     _ = whole_screen(edit state)
     state.search()
     _ = whole_screen(edit state)
@@ -218,14 +223,32 @@ test "the last note in the fullest square can be read and picked" {
 
 test "every note in a full notebook can be read and picked, and each ending fits" (number: u32) {
   set_time_limit(120s)
-  var state = App.new(number)
+  var state = App.new(number, each(Level.all))
   gather_everything(edit state)
   read_and_pick_every_note(edit state)
 
   for person in Person.all {
-    state.page = :ending(person)
-    expect whole_screen(edit state).contains("Case closed!")
+    expect whole_ending(edit state, person).contains("Case closed!")
       == (person == state.game.case.actual.thief)
+  }
+}
+
+fn whole_ending(edit state: App, accused: Person) -> Text {
+  state.page = :ending(accused)
+  screen = whole_screen(edit state)
+  expect panels(screen)[0].passage() == story.ending(state.game, accused).1
+  expect screen.contains("Every secret") and screen.contains("play the next case")
+  screen
+}
+
+test "a tricky case's endings fit, whatever the motive" {
+  set_time_limit(120s)
+  case = copy App.new(u32(each(0..20)), :tricky).game.case
+  for motive in Motive.all {
+    var state = App.for_case(7, Mystery { ..case, motive })
+    for person in Person.all { _ = whole_ending(edit state, person) }
+    gather_everything(edit state)
+    _ = whole_ending(edit state, case.actual.thief)
   }
 }
 
