@@ -16,6 +16,7 @@ type Downfall = clue | witness | confession
 pub fn case_numbered(number: u32, level: Level = :ordinary) -> Mystery {
   claim solver.is_fair(result)
   claim solver.is_fit_to_play(result)
+  claim result.level == level
 
   var rng = match level {
     :ordinary => random.new(number)

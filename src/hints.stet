@@ -5,6 +5,7 @@ import ./game { Game }
 import ./house { Room }
 import ./mystery { Fib }
 import ./solver
+import ./to_do
 
 // A way to get more evidence.
 pub type Lead = follow_crumbs(Room) | ask(Person, Time) | search(Room)
@@ -68,6 +69,13 @@ pub fn next_step(current: Game) -> Hint {
     current.minutes_left == 0 or earns_every_star(current)
   }
 
+  // And unless she has wasted more than she can spare, the time doesn't run out first.
+  claim if result is :name_the_thief | :guess {
+    current.minutes_wasted > game.minutes_to_spare(current.case.level) or earns_every_star(current)
+  }
+
+  proof to_do.nothing_is_left(current.case, current.notes)
+
   if fib_to_challenge(current) is some(fib) { return :compare(fib.cover, fib.time) }
 
   // No fib is left to challenge, so if a star is missing then so is a question or a search.
@@ -99,9 +107,36 @@ pub fn next_step(current: Game) -> Hint {
   :keep_looking(:secret, question_or_search(current))
 }
 
+// Two tricky cases get the same hint if her notes, the time, the crumbs and the fibs are the same,
+// whoever took the cake in each, and in whatever order their fibs are listed.
+pub proof fn hints_ignore_who_did_it(one: Game, other: Game) {
+  require solver.is_solvable(one.case), solver.is_solvable(other.case)
+  require one.case.level is :tricky, other.case.level is :tricky
+  require one.notes == other.notes, one.minutes_left == other.minutes_left
+  require one.case.trail == other.case.trail
+  require every time: Time { one.case.matters(time) == other.case.matters(time) }
+  require every fib: Fib { one.case.fibs.has(fib) == other.case.fibs.has(fib) }
+  claim next_step(one) == next_step(other)
+
+  prove fib_to_challenge(one)?.time == fib_to_challenge(other)?.time
+  prove fib_to_challenge(one)?.cover == fib_to_challenge(other)?.cover
+  prove crumbs(one) == crumbs(other)
+  prove one.has_found_cake() == other.has_found_cake()
+  prove one.has_every_secret() == other.has_every_secret()
+  prove if not has_tried_everything(one) { question_or_search(one) == question_or_search(other) }
+}
+
 // An ordinary case keeps the thief's fib for last, as it makes the best ending. In a tricky case
 // that would give the thief away, so it goes by the notebook's grid.
 fn fib_to_challenge(current: Game) -> Fib? {
+  claim if current.case.level is :tricky and result is some(first) {
+    every fib in current.case.fibs {
+      if solver.is_contradicted(fib, current.notes) and not current.has_caught(fib) {
+        first.time < fib.time or (first.time == fib.time and Int(first.cover) <= Int(fib.cover))
+      }
+    }
+  }
+
   exposed = solver.exposed_fibs(current.case, current.notes)
   match current.case.level {
     :ordinary => exposed.min_by(fib => fib.secret is none)

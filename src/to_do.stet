@@ -26,6 +26,16 @@ pub spec fn minutes_needed(case: Mystery, notes: Notebook) -> Int {
   questions(case, notes) * minutes_to_ask + searches(notes) * minutes_to_search
 }
 
+pub proof fn nothing_is_left(case: Mystery, notes: Notebook) {
+  claim if minutes_needed(case, notes) == 0 {
+    (every room: Room { notes.has_clue(room) }) and every person: Person {
+      every time: Time {
+        if case.matters(time) { notes.has_answer(person, time) }
+      }
+    }
+  }
+}
+
 pub proof fn nothing_is_undone(case: Mystery, before: Notebook, after: Notebook) {
   require after.has_all(before.entries)
   claim minutes_needed(case, after) <= minutes_needed(case, before)
