@@ -39,6 +39,7 @@ None.
 - A tricky case gives her 40 minutes. Searching every room and asking everyone about the three times takes 36, and is always enough to catch every fib and leave only the thief.
 - In a tricky case, hints lead along the crumbs first, after any contradicted fib, and never suggest a question about another time. Of several contradicted fibs, they pick the one that comes first in the notebook's grid, by time and then by room.
 - In a tricky case, one or two innocent relatives are shy. Each fibs about being alone at one time, which may be the time of the theft, and may have a secret at another. When caught, they say what the thief says, and add no note. A shy fib isn't a secret, and no star needs it caught.
-- In a tricky case, the thief's story and a shy relative's are equally likely to fall to a clue, to a witness, or only to a confession.
+- In a tricky case, the thief's story and a shy relative's are equally likely to fall to a clue, to a witness, or only to a confession. No two in one case fall the same way.
+- In a tricky case, two of the secrets are about the time of the theft. If a shy fib is about another time, someone saw the cake or its empty stand then.
 - The ending tells what each shy relative was doing, caught or not, and marks their fib as it does a secret's.
 - A tricky case's page of rules gives the 40 minutes, and says that they're too few to ask everything, that the crumbs show which times matter, and that someone who won't say where they were may be innocent.

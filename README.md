@@ -3,8 +3,9 @@
 Grandpa's birthday cake has vanished, and his party starts in an hour. Walk around the house, follow the crumbs, and ask six relatives who they saw. Several are fibbing to hide harmless secrets. Catch them out with your notebook, and name the thief. Each case has its own house and its own afternoon.
 
     stet build
-    tmp/main             # a random case
-    tmp/main --case 12   # the same case every time
+    tmp/main                      # a random case
+    tmp/main --case 12            # the same case every time
+    tmp/main --tricky --case 12   # a tricky case, with or without a number
 
 It needs a terminal of at least 80 by 24, and saves nothing.
 
@@ -31,26 +32,36 @@ Here Mum says that only she and Dad were in the Hall at 3:00, but Gran says that
 
 A challenge and the "Proved it" star go only by what the notes say: where a teller must have stood, and how someone behaves when caught, are grounds for a hunch and no more.
 
+## Tricky cases
+Once you've learned the game, start it with `--tricky`, or press t on the page of rules before you have any notes. That switches between the two levels' cases of the same number, and the next case keeps the level.
+
+- **You have 40 minutes,** which is too few to ask everything. The Kitchen's clue and the hidden cake leave three times, and every fib is about one of them. Searching every room and asking everyone about those times takes 36 minutes, so you have 4 to spare. Hints follow the crumbs first, and keep to the three times.
+- **One or two innocent relatives are shy.** They fib too, and when caught they'd "rather not say", just like the thief. Only other evidence clears them, so work out when the cake went and who could have been in the Kitchen. The lineup shows the cake's row to help with that. A shy fib isn't a secret, and no star needs it caught. The ending tells what they were really doing.
+
 ## What's proved
 These are about the facts in the game. None of them covers the words or the drawing that show a fact to you.
 
 - A relative who isn't fibbing reports only true facts, about their own room or one that it has a door to. Clues and confessions are true too. A clue is about its own room or the cake, and the confession of a secret says where the fibber was at the time of the fib.
 - A door always lets you through, and walking takes no time.
-- Asking or searching puts the whole answer or clue in the notebook, and nothing else. It's refused only if there's nobody to ask, or if it's new and the hour is up. No note is ever lost.
+- Asking or searching puts the whole answer or clue in the notebook, and nothing else. It's refused only if there's nobody to ask, or if it's new and time is up. No note is ever lost.
 - A challenge succeeds exactly when there's no way the afternoon could have gone that makes both notes true. After a success, at least one of the two is crossed out, and so is any fib that was picked, whose confession goes in the notebook. The challenge reports just the fibs that it has newly caught, and adds no note but their confessions. Nothing but a fib that was picked is ever crossed out, and a failed challenge leaves the notebook as it was.
 - Every sure note is true, so the sure notes never rule out the thief. So is whatever the notebook sums up as sure, for the grid, the Ask panel and the lineup. Those mark as sure everyone whom a sure note puts in a room, unless it's crossed out. That they leave out nothing else is only tested.
 - An accusation is judged proved exactly when the sure notes leave only that person, and wrong exactly when it isn't the thief.
-- Unless you make a wrong challenge, the hour never runs out.
-- There's always a hint to give. Any step that it gives is still open to you: a fib that your notes contradict and you haven't caught, or a new question or search before the hour is up. It gives no step only if the hour is up, or naming the thief would win all four stars.
+- In an ordinary case, unless you make a wrong challenge, the hour never runs out.
+- There's always a hint to give. Any step that it gives is still open to you: a fib that your notes contradict and you haven't caught, or a new question or search before time is up. It gives no step only if time is up, or naming the thief would win all four stars.
+- In a tricky case, a hint never suggests a question outside the three times. If you've spent at most 4 minutes on such questions and on wrong challenges, the hints stop only when naming the thief would win all four stars. So they do in an ordinary case, if you've spent at most 6 on wrong challenges.
+- A tricky case's hint doesn't depend on who the thief is. It's the same in any two tricky cases with the same notes, minutes left, crumbs, three times and fibs, where a shy fib and the thief's count as the same kind.
 
 ## What's checked for each case, before it's played
 A solver checks each random draft, and one that fails is thrown away. It's proved that, thanks to that check, this holds of every case that's played:
 
 - You can walk from any room to any other, and each relative is the one who answers in some room.
 - Every fib is false. The fibber was in another room, and one with a secret was alone there.
-- If you ask every question, search every room and challenge each fib that your notes contradict, in any order, then you catch every fib, and your notes leave only the thief.
+- In a tricky case, the clues at the two ends of the crumbs leave three times.
+- If you ask every question (in a tricky case, just those about the three times), search every room and challenge each fib that your notes contradict, in any order, then you catch every fib, and your notes leave only the thief.
 
 ## What's only tested
-- **The words.** A separate reader turns them back into facts, and fails on a sentence that it doesn't know. It reads every note, clue and hint that could be worded, and each kind of answer for every person, room and time. In generated cases, it holds the interviews, searches, confessions and the thief's last speech against the real afternoon. Of a secret or a motive, it only checks that no other relative, room or time is named. On the page of rules, it reads which evidence can be trusted. It doesn't read the rest of that page, or the scenery.
-- **The screens.** Generated cases are played to the end by the keys, from what's on the screen alone, and trusting only what the page of rules promises. On the way, the grid, the notebook's lists, the Ask panel, the lineup and the ending's table are compared with the real afternoon, and with what she has read.
+- **The words.** A separate reader turns them back into facts, and fails on a sentence that it doesn't know. It reads every note, clue and hint that could be worded, and each kind of answer for every person, room and time. In generated cases, it holds the interviews, searches, confessions, the thief's last speech and where the ending puts a shy relative against the real afternoon. Of a secret, a motive or what a shy relative was doing, it only checks that no other relative, room or time is named. On the page of rules, it reads which evidence can be trusted. It doesn't read the rest of that page, or the scenery.
+- **The screens.** Generated cases of both levels are played to the end by the keys, from what's on the screen alone, and trusting only what the page of rules promises. On the way, the grid, the notebook's lists, the Ask panel, the lineup and the ending's table are compared with the real afternoon, and with what she has read.
+- **Shy relatives.** That there are one or two, that their stories and the thief's fall in the same ways, and that the screens treat them alike. For that, tricky cases are played beside a twin in which the thief and a shy relative have changed places, and every page has to match, colours and all, for as long as the notes do.
 - **The rest.** That a case is always found and needs its confessions, what each action costs, which step a hint picks and what it says is missing, the map, the stars, the keys and quitting. Generated cases are played thoroughly, carelessly and by the hints, against a separate, plain model of the rules. The hints are followed to all four stars, both from the start and from partway through.

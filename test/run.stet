@@ -29,6 +29,8 @@ fn main() {
   terminal = Exec.stream(child, :input) else panic("it has no terminal")
   var screen = tui.Pane.new(80, 24, 0)
   wait_for(terminal, edit screen, "VANISHED")
+  terminal.add("t".bytes)
+  wait_for(terminal, edit screen, "Party in 40 minutes")
   terminal.add("\rs".bytes)
   wait_for(terminal, edit screen, "Chocolate crumbs!")
   terminal.add("qy".bytes)
