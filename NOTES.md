@@ -1,7 +1,7 @@
 # Notes
 
 ## Open questions
-None.
+- **May a hint ask what the notebook is sure of, when a star depends on it?** The ticket on hints says never, but that clashes with rules 9 and 12. A fib can't be caught until it's told, even if a clue already shows where the fibber was, and a relative who had company may be the only one who glimpsed someone. Hints that never asked would run out with a star missing in 77 of ordinary cases 0 to 199, and 54 of the tricky ones. So rules 9 and 12 are kept, and rule 13 has an exception. To drop it, either those rules or the cases would have to change. Such a hint still has the usual words, and the owner may want it to say why it's worth asking.
 
 ## Rules that must always hold
 1. A truthful relative tells me only what happened, and only what they could see from where they were.
@@ -16,6 +16,7 @@ None.
 10. A hint never sends me to repeat a question or a search, or to do something that there's no time left for.
 11. Until I accuse someone, the game treats the thief and a shy relative alike, in words, colours, counts and hints. Only what my notes say tells them apart.
 12. In a tricky case, if I've spent at most 4 minutes on wrong challenges and on questions outside the three times, then whatever else I've done, doing what the hints say from there wins all four stars.
+13. A hint never asks me where someone was when my notebook is already sure of it, unless a star is still missing and it has no other question or search left to suggest.
 
 ## Other rules
 - Three or four relatives have a secret, and the thief may be one of them. The thief also fibs about the time of the theft, and when caught won't say where they really were.
@@ -30,6 +31,8 @@ None.
 - Walking, hints, right challenges, and repeating a question or a search take no time. A search can start with one minute left.
 - A hint points first to a fib that her notes contradict, even when time is up. It never names the thief or says what a secret is.
 - With one suspect left and time to spare, a hint says that she could name the thief, and whether the cake, a secret or both are missing. It gives one step: along the crumbs if the cake is missing or a tricky case's trail isn't all searched, and otherwise a new question or search. If nothing is missing or time is up, it only says to press a and name the thief.
+- At both levels, a hint passes over a question if a sure note puts that relative in a room at that time: a clue, a companion's word or a glimpse. A note about another time doesn't count, nor does one that only shows where they weren't. She may still ask it herself, for the usual minute.
+- When only such questions are left and a star is missing, a hint goes back to them in its usual order, but starts with relatives whom her notes don't show in company, since only they could be fibbing.
 - A fib that's crossed out stays in the notebook. Challenging it again succeeds, but unlocks nothing.
 - The lineup has the notebook's row for the cake, above the relatives.
 - Backing out of the lineup leads to the house, even if she opened it from the notebook.
