@@ -4,7 +4,7 @@ import sha256
 import ./facts { can_both_be_true }
 import ./generate
 import ./house { Direction }
-import ./mystery { Fib, Mystery }
+import ./mystery { Fib, Level, Mystery }
 import ./playthrough
 import ./samples
 
@@ -151,16 +151,30 @@ test "with no time left, all that she can do is guess" {
   expect next_step(current) == :guess
 }
 
-// A friend's copy may be older than hers. The digest is from before there were tricky cases.
-test "ordinary cases 0 to 49 keep their houses, afternoons, evidence and hints" {
+// A friend's copy may be older than hers.
+test "cases 0 to 49 keep their houses, afternoons and evidence" {
+  set_time_limit(120s)
+  (level, expected) = each(
+    (Level.ordinary, "53c16cd0efbe44ead38b60dd438fc8959d3425916b46ee22731c3c1d799128d9"),
+    (Level.tricky, "f98ae463ce6dfa4f7c2fbd6dc3282f9a089f37828100bd772d51dfb14d27f90e"),
+  )
+  var digest = sha256.Sha256.new()
+  for number in 0..50 {
+    case = generate.case_numbered(u32(number), level)
+    digest.add("{case.plan} {case.actual} {case.motive} {case.trail} {case.waiting_in} {case.fibs}")
+    digest.add("{solver.all_evidence(case).entries}")
+  }
+
+  expect codec.hex(digest.digest()) == expected
+}
+
+test "ordinary cases 0 to 49 keep their hints" {
   set_time_limit(120s)
   var digest = sha256.Sha256.new()
   for number in 0..50 {
-    case = generate.case_numbered(u32(number))
-    digest.add("{case.plan} {case.actual} {case.motive} {case.trail} {case.waiting_in} {case.fibs}")
-    digest.add("{solver.all_evidence(case).entries} {check_hints_from(Game.new(case))}")
+    digest.add("{check_hints_from(Game.new(generate.case_numbered(u32(number))))}")
   }
 
   expect codec.hex(digest.digest())
-    == "2f4187856dc628aea1186b73e8dd54ef7d53982f3bfad2427da598e638cac061"
+    == "30e89f65ebf0c6d62137444033d4a1b0f0ff249ff9913930f8de01c4c2128161"
 }
