@@ -376,12 +376,14 @@ fn Detective.learn_the_times(edit self) {
 }
 
 // She asks in the notebook, where the hint's box is the only panel.
-fn Detective.hint(edit self) -> Hint {
+fn Detective.thought(edit self) -> Text {
   @press("nh")
   [thought, "Enter carry on"] = @story().passage() else panic("there's no hint: {@screen}")
   @press("\rn")
-  reader.hint(thought)
+  thought
 }
+
+fn Detective.hint(edit self) -> Hint { reader.hint(@thought()) }
 
 fn Detective.compare(edit self, room: Room, time: Time) {
   standing = @standing()
@@ -444,7 +446,7 @@ fn Detective.with_a_secret_missing(number: u32) -> Detective {
 
 test "in case 2, the hints go on to the last secret" {
   var her = Detective.with_a_secret_missing(2)
-  expect her.screen.contains("Party in 35 minutes") and her.screen.contains("Secrets  3 of 4")
+  expect her.screen.contains("Party in 37 minutes") and her.screen.contains("Secrets  3 of 4")
 
   expect her.follow_hints().last() == :name_the_thief and her.screen.contains("Secrets  4 of 4")
   expect her.accuse(:auntie) == []
@@ -453,7 +455,7 @@ test "in case 2, the hints go on to the last secret" {
 test "in case 50, they go on to both of the secrets that are missing" {
   var her = Detective.with_a_secret_missing(50)
   (unlocked, secrets) = her.state.game.secret_tally()
-  expect her.screen.contains("Party in 34 minutes") and secrets - unlocked == 2
+  expect her.screen.contains("Party in 35 minutes") and secrets - unlocked == 2
 
   expect her.follow_hints().last() == :name_the_thief
   expect her.accuse(her.actual().thief) == []
@@ -513,7 +515,7 @@ test "in case 0, the hints go on to the cake if it's all that's missing" {
 test "in case 2, once the hour is up, the hint only says to name the thief" {
   var her = Detective.with_a_secret_missing(2)
   (a, b) = (copy her.heard[0], copy her.heard[1])
-  for _ in 0..18 {
+  for _ in 0..19 {
     her.challenge(a, b)
     expect her.story().title == "Hmm, no"
     her.press("\rn")
@@ -549,6 +551,64 @@ test "in tricky case 0, all 36 questions leave time for only two searches" {
   expect not her.taken_back.is_empty()
   her.press("a{Int(her.actual().thief) + 1}\r")
   expect her.screen.contains("★ Named the thief")
+}
+
+fn Detective.follow_all(edit self, leads: [Lead]) {
+  for lead in leads { @follow(lead) }
+}
+
+test "in tricky case 1, the hints pass over everyone who was with Mum" {
+  var her = Detective.new(1, :tricky)
+  her.follow_all([:search(:kitchen), :search(:bedroom), :search(:garage), :ask(:mum, 2)])
+  expect her.thought() == "Where was Ben at 3:00? You haven't asked yet."
+  her.follow(:ask(:ben, 2))
+  expect her.hint() == :investigate(:ask(:mum, 3))
+
+  // She may still ask Dad herself.
+  expect her.screen.contains("Party in 32 minutes")
+  her.follow(:ask(:dad, 2))
+  expect her.screen.contains("Party in 31 minutes")
+  expect her.heard == her.state.game.notes.entries
+  expect her.heard.has(Entry {
+    source: :said(:dad),
+    fact: :only([:mum, :dad, :gran, :uncle, :auntie], :bedroom, 2),
+  })
+}
+
+test "in tricky case 12, the hint passes over Mum, whom a clue puts in the Bedroom" {
+  var her = Detective.new(12, :tricky)
+  her.follow_all([:search(:kitchen), :search(:playroom), :search(:bedroom), :search(:study)])
+  expect her.sightings(:mum, 1) == [(:bedroom, true)]
+  expect her.hint() == :investigate(:ask(:dad, 1))
+}
+
+test "in case 12, the hint passes over Auntie Flo once Gran has spotted her" {
+  var her = Detective.new(12)
+  her.follow_all([:search(:kitchen), :search(:laundry), :search(:hall), :search(:lounge)])
+  her.follow_all([:ask(:mum, 2), :ask(:mum, 3), :ask(:dad, 2), :ask(:dad, 3)])
+  expect her.screen.contains("Party in 48 minutes") and her.hint() == :investigate(:ask(:auntie, 3))
+
+  her.follow(:ask(:gran, 3))
+  expect her.sightings(:auntie, 3) == [(:garden, true)]
+  expect her.screen.contains("Party in 47 minutes") and her.hint() == :investigate(:ask(:ben, 3))
+}
+
+test "in case 10, no hint asks about Dad" {
+  var her = Detective.new(10)
+  expect not her.follow_hints()
+    .any(hint => hint is :investigate(:ask(:dad, _)) | :keep_looking(_, :ask(:dad, _)))
+  expect her.screen.contains("Party in 44 minutes") and her.accuse(:gran) == []
+}
+
+test "in tricky case 43, the hints pass over questions after she could name the thief too" {
+  var her = Detective.new(43, :tricky)
+  _ = her.follow_hints_until(hint => hint is :keep_looking(_, :ask(_, _)))
+  expect her.screen.contains("Party in 10 minutes")
+  expect her.thought()
+    == "You could name the thief now, but a secret is still missing. Where was Gran at 3:30? You haven't asked yet."
+
+  expect her.follow_hints().last() == :name_the_thief
+  expect her.screen.contains("Party in 8 minutes") and her.accuse(:ben) == []
 }
 
 // The panel with the counts of secrets and notes.

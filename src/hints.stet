@@ -154,24 +154,35 @@ fn question_or_search(current: Game) -> Lead {
   claim never panics
   claim result.is_new(current) and result.matters(current)
 
-  known = current.notes.sure_facts()
-  if open_question(current, time => could_have_gone_at(known, time)) is some(question) {
-    return question
-  }
-
-  if Room.all.first_where(room => not current.has_searched(room)) is some(room) {
-    return :search(room)
-  }
-
-  open_question(current, _ => true) else panic("she hasn't tried everything")
+  // A question that her notes already answer is the last resort. It can't be left out, since the
+  // reply may be a fib that she has to catch, or the only glimpse of someone.
+  first_lead(current, (person, time) => current.notes.sure_room(person, time) is none)
+    else first_lead(current, (_, _) => true)
+    else panic("she hasn't tried everything")
 }
 
-fn open_question(current: Game, is_wanted: fn(Time) -> Bool) -> Lead? {
+// Questions about when the cake could have gone come first, then searches, then other questions.
+fn first_lead(current: Game, may_ask: fn(Person, Time) -> Bool) -> Lead? {
+  known = current.notes.sure_facts()
+  open_question(
+    current,
+    (person, time) => may_ask(person, time) and could_have_gone_at(known, time),
+  )
+    else open_search(current)
+    else open_question(current, may_ask)
+}
+
+fn open_search(current: Game) -> Lead? {
+  :search(try Room.all.first_where(room => not current.has_searched(room)))
+}
+
+fn open_question(current: Game, is_wanted: fn(Person, Time) -> Bool) -> Lead? {
   for time in 0..time_count {
-    if current.case.matters(time)
-        and is_wanted(time)
-        and Person.all.first_where(person => not current.has_asked(person, time)) is some(person) {
-      return :ask(person, time)
+    if not current.case.matters(time) { continue }
+    for person in Person.all {
+      if not current.has_asked(person, time) and is_wanted(person, time) {
+        return :ask(person, time)
+      }
     }
   }
 

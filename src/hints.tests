@@ -144,6 +144,52 @@ test "in a tricky case, the fib that a hint picks doesn't depend on who the thie
   expect next_step(current) == :compare(:study, 2)
 }
 
+test "a note about another time, or about where someone wasn't, doesn't answer a question" {
+  var current = Game.new(samples.case())
+  for room in copy current.case.trail { follow(edit current, :search(room)) }
+  follow(edit current, :search(:garage))
+  follow(edit current, :ask(:mum, 2))
+  expect current.notes.entries.any(entry => entry.fact == :only([], :garage, 1))
+  expect current.notes.sure_room(:mum, 2) == :hall
+  expect next_step(current) == :investigate(:ask(:mum, 1))
+}
+
+// She does what the hints say, until one asks what her notes already answer.
+fn follow_until_answered(edit current: Game) -> Lead? {
+  loop {
+    match next_step(current) {
+      :compare(room, time) => challenge_square(edit current, room, time)
+      :investigate(lead) | :keep_looking(_, lead) => {
+        if playthrough.is_answered(current, lead) { return lead }
+        follow(edit current, lead)
+      }
+      :name_the_thief | :guess => return none
+    }
+  }
+}
+
+test "in cases 0 to 199, a hint asks what she knows only when nothing else can win a star" {
+  set_time_limit(120s)
+  (level, expected) = each((Level.ordinary, 77), (Level.tricky, 54))
+  var clashes = 0
+  for number in 0..200 {
+    var current = Game.new(generate.case_numbered(u32(number), level))
+    if follow_until_answered(edit current) is not none {
+      clashes += 1
+      expect current.notes.suspects().size > 1 or not current.has_every_secret()
+      expect Room.all.all(room => current.has_searched(room))
+      expect questions_about(every_time.filter(time => current.case.matters(time))).all(
+        question => playthrough.is_answered(current, question)
+          or (question is :ask(person, time) and current.has_asked(person, time))
+      )
+    }
+
+    _ = check_hints_from(current)
+  }
+
+  expect clashes == expected
+}
+
 test "with no time left, all that she can do is guess" {
   var current = Game.new(samples.case())
   clue = current.search()
@@ -176,5 +222,5 @@ test "ordinary cases 0 to 49 keep their hints" {
   }
 
   expect codec.hex(digest.digest())
-    == "30e89f65ebf0c6d62137444033d4a1b0f0ff249ff9913930f8de01c4c2128161"
+    == "96e9bfab67cd4f899995d68a6287fec8a3ca74ef03af64155fe715b9fea3670d"
 }

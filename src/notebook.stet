@@ -135,6 +135,10 @@ pub fn Notebook.whereabouts(self, person: Person, time: Time) -> (Room, Bool)? {
   unsure
 }
 
+pub fn Notebook.sure_room(self, person: Person, time: Time) -> Room? {
+  if @whereabouts(person, time) is some((room, true)) { room } else { none }
+}
+
 // What a square of the grid shows. With `maybe`, there's only that person's own word for it.
 pub type Mark = surely(Person) | maybe(Person) | nobody | cake_there | cake_gone
 

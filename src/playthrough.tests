@@ -52,15 +52,17 @@ pub fn clash(a: Fact, b: Fact) -> Bool {
     or placements(b).any(((person, room, time)) => denies(a, person, room, time))
 }
 
+fn had_a_chance_at(known: [Fact], person: Person, time: Time) -> Bool {
+  not known.any(fact => match fact {
+    :cake_there(at) => time <= at
+    :cake_gone(at) => time >= at
+    else => denies(fact, person, :kitchen, time)
+  })
+}
+
 pub fn had_a_chance(known: [Fact], person: Person) -> Bool {
   for time in 0..6 {
-    is_ruled_out = known.any(fact => match fact {
-      :cake_there(at) => time <= at
-      :cake_gone(at) => time >= at
-      else => denies(fact, person, :kitchen, time)
-    })
-
-    if not is_ruled_out { return true }
+    if had_a_chance_at(known, person, time) { return true }
   }
 
   false
@@ -134,6 +136,35 @@ test "in tricky cases 0 to 199, 36 minutes catch every fib and leave only the th
   expect current.has_found_cake() and current.has_every_secret()
 }
 
+// Lists the questions and searches that are left, in the order that hints take them.
+fn steps_left(current: Game) -> List<hints.Lead> {
+  known = current.notes.sure_facts()
+  var urgent = List<hints.Lead>(), others = List<hints.Lead>()
+  for time in 0..6 {
+    if current.case.level == :tricky and not three_times(current.case).has(time) { continue }
+    is_urgent = Person.all.any(person => had_a_chance_at(known, person, time))
+    for person in Person.all.filter(person => not current.has_asked(person, time)) {
+      if is_urgent { urgent.push(:ask(person, time)) } else { others.push(:ask(person, time)) }
+    }
+  }
+
+  unsearched = Room.all.filter(room => not current.has_searched(room))
+  urgent + unsearched.map(room => hints.Lead.search(room)) + others
+}
+
+// Whether it asks where someone was, though a sure note says.
+pub fn is_answered(current: Game, lead: hints.Lead) -> Bool {
+  :ask(person, time) = lead else return false
+  current.notes.entries.any(entry => {
+    entry.is_sure() and placements(entry.fact).any(((who, _, at)) => (who, at) == (person, time))
+  })
+}
+
+fn expected_step(current: Game) -> hints.Lead? {
+  steps = steps_left(current)
+  steps.first_where(step => not is_answered(current, step)) else steps.first()
+}
+
 // A lead has to be new, and she has to have time for it.
 fn check_lead(current: Game, lead: hints.Lead) {
   expect current.minutes_left > 0
@@ -143,6 +174,7 @@ fn check_lead(current: Game, lead: hints.Lead) {
     if lead is :ask(_, time) { expect three_times(current.case).has(time) }
   }
 
+  if lead is not :follow_crumbs(_) { expect expected_step(current) == lead }
   match lead {
     :follow_crumbs(room) => {
       expect room == :kitchen or current.knows_of_crumbs(room)
