@@ -155,8 +155,10 @@ fn question_or_search(current: Game) -> Lead {
   claim result.is_new(current) and result.matters(current)
 
   // A question that her notes already answer is the last resort. It can't be left out, since the
-  // reply may be a fib that she has to catch, or the only glimpse of someone.
+  // reply may be a fib that she has to catch, or the only glimpse of someone. A fib is the
+  // likelier, and nobody who had company tells one.
   first_lead(current, (person, time) => current.notes.sure_room(person, time) is none)
+    else first_lead(current, (person, time) => not current.notes.shows_company(person, time))
     else first_lead(current, (_, _) => true)
     else panic("she hasn't tried everything")
 }

@@ -190,6 +190,14 @@ test "in cases 0 to 199, a hint asks what she knows only when nothing else can w
   expect clashes == expected
 }
 
+test "in case 2, the first such question is the one that brings out the last fib" {
+  var current = Game.new(generate.case_numbered(2))
+  question = follow_until_answered(edit current) else panic("a secret depends on one")
+  follow(edit current, question)
+  expect next_step(current) is :compare(_, _)
+  expect follow_until_answered(edit current) is none and current.has_every_secret()
+}
+
 test "with no time left, all that she can do is guess" {
   var current = Game.new(samples.case())
   clue = current.search()
@@ -222,5 +230,5 @@ test "ordinary cases 0 to 49 keep their hints" {
   }
 
   expect codec.hex(digest.digest())
-    == "96e9bfab67cd4f899995d68a6287fec8a3ca74ef03af64155fe715b9fea3670d"
+    == "b0e8cffeb5f3cee08669f6832c04ead4102fac75b11940dd687736e4866f8a14"
 }

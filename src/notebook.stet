@@ -139,6 +139,12 @@ pub fn Notebook.sure_room(self, person: Person, time: Time) -> Room? {
   if @whereabouts(person, time) is some((room, true)) { room } else { none }
 }
 
+// Whether sure entries put someone else in the same room.
+pub fn Notebook.shows_company(self, person: Person, time: Time) -> Bool {
+  room = @sure_room(person, time) else return false
+  Person.all.any(other => other != person and @sure_room(other, time) == room)
+}
+
 // What a square of the grid shows. With `maybe`, there's only that person's own word for it.
 pub type Mark = surely(Person) | maybe(Person) | nobody | cake_there | cake_gone
 

@@ -152,17 +152,23 @@ fn steps_left(current: Game) -> List<hints.Lead> {
   urgent + unsearched.map(room => hints.Lead.search(room)) + others
 }
 
-// Whether it asks where someone was, though a sure note says.
+// If it asks where someone was, lists everyone whom sure notes put in the same room, them included.
+fn known_party(current: Game, lead: hints.Lead) -> List<Person> {
+  :ask(person, time) = lead else return []
+  placed = current.notes.sure_facts().flat_map(fact => placements(fact))
+  (_, room, _) = placed.first_where(((who, _, at)) => (who, at) == (person, time)) else return []
+  Person.all.filter(other => placed.has((other, room, time)))
+}
+
 pub fn is_answered(current: Game, lead: hints.Lead) -> Bool {
-  :ask(person, time) = lead else return false
-  current.notes.entries.any(entry => {
-    entry.is_sure() and placements(entry.fact).any(((who, _, at)) => (who, at) == (person, time))
-  })
+  not known_party(current, lead).is_empty()
 }
 
 fn expected_step(current: Game) -> hints.Lead? {
   steps = steps_left(current)
-  steps.first_where(step => not is_answered(current, step)) else steps.first()
+  steps.first_where(step => not is_answered(current, step))
+    else steps.first_where(step => known_party(current, step).size == 1)
+    else steps.first()
 }
 
 // A lead has to be new, and she has to have time for it.
