@@ -19,6 +19,8 @@ pub const time_count = 6
 // the house, so where someone was at one time says nothing about the next.
 pub type Time = Int where 0 <= it < time_count
 
+pub const all_times: [Time; time_count] = [0, 1, 2, 3, 4, 5]
+
 pub fn clock(time: Time) -> Text { "{2 + time / 2}:{(time % 2 * 30).zero_pad(2)}" }
 
 // A room for each person, at each time.

@@ -1,9 +1,10 @@
 // A next step for a child who is stuck. It tells her nothing that she couldn't have worked out.
-import ./afternoon { Person, Time, time_count }
+import ./afternoon { Person, Time, all_times }
 import ./facts { could_have_gone_at }
 import ./game { Game }
 import ./house { Room }
 import ./mystery { Fib }
+import ./notebook { Notebook }
 import ./solver
 import ./to_do
 
@@ -37,6 +38,23 @@ spec fn Lead.matters(self, current: Game) -> Bool {
   if self is :ask(_, time) { current.case.matters(time) } else { true }
 }
 
+// Whether it asks where someone was, though her notebook is sure of that.
+spec fn Lead.is_answered(self, current: Game) -> Bool {
+  :ask(person, time) = self else return false
+  any room: Room { current.notes.surely_places(person, room, time) }
+}
+
+// Whether she has searched everywhere, and each question that matters is asked or answered.
+spec fn has_only_answered_questions(current: Game) -> Bool {
+  (every room: Room { current.has_searched(room) }) and every person: Person {
+    every time: Time {
+      if current.case.matters(time) {
+        current.has_asked(person, time) or Lead.ask(person, time).is_answered(current)
+      }
+    }
+  }
+}
+
 spec fn has_tried_everything(current: Game) -> Bool {
   (every room: Room { current.has_searched(room) }) and every person: Person {
     every time: Time {
@@ -54,6 +72,13 @@ pub fn next_step(current: Game) -> Hint {
   // Each step is one that she hasn't taken, and still can. None wastes a minute.
   claim if result is :investigate(lead) | :keep_looking(_, lead) {
     lead.is_new(current) and lead.matters(current) and current.minutes_left > 0
+  }
+
+  // It never asks what her notebook is sure of, unless a star is missing and nothing else is left.
+  claim if result is :investigate(lead) | :keep_looking(_, lead) {
+    if lead.is_answered(current) {
+      has_only_answered_questions(current) and not earns_every_star(current)
+    }
   }
 
   claim if result is :compare(room, time) {
@@ -123,6 +148,7 @@ pub proof fn hints_ignore_who_did_it(one: Game, other: Game) {
   prove crumbs(one) == crumbs(other)
   prove one.has_found_cake() == other.has_found_cake()
   prove one.has_every_secret() == other.has_every_secret()
+  prove times_that_matter(one) == times_that_matter(other)
   prove if not has_tried_everything(one) { question_or_search(one) == question_or_search(other) }
 }
 
@@ -153,38 +179,52 @@ fn question_or_search(current: Game) -> Lead {
   proved require not has_tried_everything(current)
   claim never panics
   claim result.is_new(current) and result.matters(current)
+  claim if result.is_answered(current) { has_only_answered_questions(current) }
 
-  // A question that her notes already answer is the last resort. It can't be left out, since the
-  // reply may be a fib that she has to catch, or the only glimpse of someone. A fib is the
-  // likelier, and nobody who had company tells one.
-  first_lead(current, (person, time) => current.notes.sure_room(person, time) is none)
-    else first_lead(current, (person, time) => not current.notes.shows_company(person, time))
-    else first_lead(current, (_, _) => true)
-    else panic("she hasn't tried everything")
+  best_lead(current.notes, times_that_matter(current)) else panic("she hasn't tried everything")
+}
+
+fn times_that_matter(current: Game) -> List<Time> {
+  claim every time: Time { result.has(time) == current.case.matters(time) }
+
+  all_times.filter(time => current.case.matters(time))
+}
+
+// A question that her notes already answer is the last resort. It can't be left out, since the
+// reply may be a fib that she has to catch, or the only glimpse of someone. A fib is the likelier,
+// and nobody who had company tells one.
+fn best_lead(notes: Notebook, times: [Time]) -> Lead? {
+  first_lead(notes, times, (person, time) => notes.sure_room(person, time) is none)
+    else first_lead(notes, times, (person, time) => not notes.shows_company(person, time))
+    else first_lead(notes, times, (_, _) => true)
 }
 
 // Questions about when the cake could have gone come first, then searches, then other questions.
-fn first_lead(current: Game, may_ask: fn(Person, Time) -> Bool) -> Lead? {
-  known = current.notes.sure_facts()
-  open_question(
-    current,
-    (person, time) => may_ask(person, time) and could_have_gone_at(known, time),
-  )
-    else open_search(current)
-    else open_question(current, may_ask)
+fn first_lead(notes: Notebook, times: [Time], may_ask: fn(Person, Time) -> Bool) -> Lead? {
+  claim match result {
+    some(:ask(person, time)) =>
+      times.has(time) and not notes.has_answer(person, time) and may_ask(person, time)
+    some(:search(room) | :follow_crumbs(room)) => not notes.has_clue(room)
+    none => (every room: Room { notes.has_clue(room) }) and every person: Person {
+      every time in times { notes.has_answer(person, time) or not may_ask(person, time) }
+    }
+  }
+
+  known = notes.sure_facts()
+  open_question(notes, times.filter(time => could_have_gone_at(known, time)), may_ask)
+    else open_search(notes)
+    else open_question(notes, times, may_ask)
 }
 
-fn open_search(current: Game) -> Lead? {
-  :search(try Room.all.first_where(room => not current.has_searched(room)))
+fn open_search(notes: Notebook) -> Lead? {
+  :search(try Room.all.first_where(room => not notes.has_clue(room)))
 }
 
-fn open_question(current: Game, is_wanted: fn(Person, Time) -> Bool) -> Lead? {
-  for time in 0..time_count {
-    if not current.case.matters(time) { continue }
-    for person in Person.all {
-      if not current.has_asked(person, time) and is_wanted(person, time) {
-        return :ask(person, time)
-      }
+fn open_question(notes: Notebook, times: [Time], may_ask: fn(Person, Time) -> Bool) -> Lead? {
+  for time in times {
+    if Person.all.first_where(who => not notes.has_answer(who, time) and may_ask(who, time))
+        is some(person) {
+      return :ask(person, time)
     }
   }
 

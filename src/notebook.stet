@@ -103,7 +103,7 @@ pub fn Notebook.suspects(self) -> List<Person> {
 }
 
 // Whether a sure entry that still stands puts someone in that room.
-spec fn Notebook.surely_places(self, person: Person, room: Room, time: Time) -> Bool {
+pub spec fn Notebook.surely_places(self, person: Person, room: Room, time: Time) -> Bool {
   any entry in @entries {
     entry.square() == (:room(room), time)
       and entry.people().has(person)
@@ -136,6 +136,11 @@ pub fn Notebook.whereabouts(self, person: Person, time: Time) -> (Room, Bool)? {
 }
 
 pub fn Notebook.sure_room(self, person: Person, time: Time) -> Room? {
+  claim if result is some(room) { @surely_places(person, room, time) }
+  claim if result is none {
+    every room: Room { not @surely_places(person, room, time) }
+  }
+
   if @whereabouts(person, time) is some((room, true)) { room } else { none }
 }
 

@@ -1,15 +1,13 @@
 // For proofs only: how long it would take to add the searches, and the questions that matter, that
 // are missing from a notebook.
-import ./afternoon { Person, Time, time_count }
+import ./afternoon { Person, Time, all_times }
 import ./game { minutes_to_ask, minutes_to_search }
 import ./house { Room }
 import ./mystery { Mystery }
 import ./notebook { Notebook }
 
-const times: [Time; time_count] = [0, 1, 2, 3, 4, 5]
-
 spec fn questions_for(case: Mystery, person: Person, notes: Notebook) -> Int {
-  times.count(time => case.matters(time) and not notes.has_answer(person, time))
+  all_times.count(time => case.matters(time) and not notes.has_answer(person, time))
 }
 
 spec fn questions(case: Mystery, notes: Notebook) -> Int {
@@ -66,7 +64,7 @@ pub proof fn question_is_done(
 
   if case.matters(time) and not before.has_answer(person, time) {
     count_drops(
-      times,
+      all_times,
       time,
       at => case.matters(at) and not after.has_answer(person, at),
       at => case.matters(at) and not before.has_answer(person, at),
