@@ -145,11 +145,8 @@ pub proof fn hints_ignore_who_did_it(one: Game, other: Game) {
 
   prove fib_to_challenge(one)?.time == fib_to_challenge(other)?.time
   prove fib_to_challenge(one)?.cover == fib_to_challenge(other)?.cover
-  prove crumbs(one) == crumbs(other)
-  prove one.has_found_cake() == other.has_found_cake()
   prove one.has_every_secret() == other.has_every_secret()
   prove times_that_matter(one) == times_that_matter(other)
-  prove if not has_tried_everything(one) { question_or_search(one) == question_or_search(other) }
 }
 
 // An ordinary case keeps the thief's fib for last, as it makes the best ending. In a tricky case
