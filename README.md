@@ -32,6 +32,8 @@ Here Mum says that only she and Dad were in the Hall at 3:00, but Gran says that
 
 A challenge and the "Proved it" star go only by what the notes say: where a teller must have stood, and how someone behaves when caught, are grounds for a hunch and no more.
 
+A hint points to a fib that your notes contradict, or else to the crumbs, a question or a search. It passes over a question if a sure note already shows where that relative was then, though you can still ask it yourself. It only comes back to such a question when a star is still missing and it has nothing else to suggest, since you can't catch a fib that you haven't heard, and a relative may have glimpsed someone.
+
 ## Tricky cases
 Once you've learned the game, start it with `--tricky`, or press t on the page of rules before you have any notes. That switches between the two levels' cases of the same number, and the next case keeps the level.
 
@@ -49,6 +51,7 @@ These are about the facts in the game. None of them covers the words or the draw
 - An accusation is judged proved exactly when the sure notes leave only that person, and wrong exactly when it isn't the thief.
 - In an ordinary case, unless you make a wrong challenge, the hour never runs out.
 - There's always a hint to give. Any step that it gives is still open to you: a fib that your notes contradict and you haven't caught, or a new question or search before time is up. It gives no step only if time is up, or naming the thief would win all four stars.
+- A hint never asks where someone was when a sure note puts them in a room at that time, with one exception: naming the thief wouldn't yet win all four stars, you've searched every room, and every question that you haven't asked (in a tricky case, about the three times) is of that kind.
 - In a tricky case, a hint never suggests a question outside the three times. If you've spent at most 4 minutes on such questions and on wrong challenges, the hints stop only when naming the thief would win all four stars. So they do in an ordinary case, if you've spent at most 6 on wrong challenges.
 - A tricky case's hint doesn't depend on who the thief is. It's the same in any two tricky cases with the same notes, minutes left, crumbs, three times and fibs, where a shy fib and the thief's count as the same kind.
 
