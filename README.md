@@ -41,24 +41,27 @@ Once you've learned the game, start it with `--tricky`, or press t on the page o
 - **One or two innocent relatives are shy.** They fib too, and when caught they'd "rather not say", just like the thief. Only other evidence clears them, so work out when the cake went and who could have been in the Kitchen. The lineup shows the cake's row to help with that. A shy fib isn't a secret, and no star needs it caught. The ending tells what they were really doing.
 
 ## What's proved
-These are about the facts in the game. None of them covers the words or the drawing that show a fact to you.
+These are about the facts in the game. None of them covers the words or the drawing that show a fact to you. Those that speak of sure notes go by the notebook's own marking. That it doubts only someone's word that they were alone is only tested.
 
 - A relative who isn't fibbing reports only true facts, about their own room or one that it has a door to. Clues and confessions are true too. A clue is about its own room or the cake, and the confession of a secret says where the fibber was at the time of the fib.
 - A door always lets you through, and walking takes no time.
 - Asking or searching puts the whole answer or clue in the notebook, and nothing else. It's refused only if there's nobody to ask, or if it's new and time is up. No note is ever lost.
-- A challenge succeeds exactly when there's no way the afternoon could have gone that makes both notes true. After a success, at least one of the two is crossed out, and so is any fib that was picked, whose confession goes in the notebook. The challenge reports just the fibs that it has newly caught, and adds no note but their confessions. Nothing but a fib that was picked is ever crossed out, and a failed challenge leaves the notebook as it was.
-- Every sure note is true, so the sure notes never rule out the thief. So is whatever the notebook sums up as sure, for the grid, the Ask panel and the lineup. Those mark as sure everyone whom a sure note puts in a room, unless it's crossed out. That they leave out nothing else is only tested.
+- A challenge succeeds exactly when there's no way the afternoon could have gone that makes both notes true. A failed one leaves the notebook as it was.
+- After a successful challenge, at least one of the two notes is crossed out. Any fib that you picked is crossed out, and nothing else ever is. The challenge reports just the fibs that it has newly caught, and the notebook gains their confessions and nothing more.
+- Every sure note is true, so the sure notes never rule out the thief.
+- Whatever the grid, the Ask panel and the lineup give as sure is true. If a sure note puts someone in a room, they give that as sure. That they leave out nothing else is only tested.
 - An accusation is judged proved exactly when the sure notes leave only that person, and wrong exactly when it isn't the thief.
 - In an ordinary case, unless you make a wrong challenge, the hour never runs out.
 - There's always a hint to give. Any step that it gives is still open to you: a fib that your notes contradict and you haven't caught, or a new question or search before time is up. It gives no step only if time is up, or naming the thief would win all four stars.
-- A hint never asks where someone was when a sure note puts them in a room at that time, with one exception: naming the thief wouldn't yet win all four stars, you've searched every room, and every question that you haven't asked (in a tricky case, about the three times) is of that kind.
-- In a tricky case, a hint never suggests a question outside the three times. If you've spent at most 4 minutes on such questions and on wrong challenges, the hints stop only when naming the thief would win all four stars. So they do in an ordinary case, if you've spent at most 6 on wrong challenges.
-- A tricky case's hint doesn't depend on who the thief is. It's the same in any two tricky cases with the same notes, minutes left, crumbs, three times and fibs, where a shy fib and the thief's count as the same kind.
+- A hint passes over a question if a sure note already puts that relative in a room at that time. It comes back to one only if a star is still missing, you've searched every room, and no other question is left (in a tricky case, about the three times). The answer may still tell you nothing new.
+- In a tricky case, a hint never suggests a question outside the three times.
+- The hints stop only when naming the thief would win all four stars, unless you've wasted too much time. In an ordinary case, you can spend 6 minutes on wrong challenges. In a tricky case, you can spend 4 in all, on wrong challenges and on questions outside the three times.
+- In a tricky case, a hint treats the thief's fib just like a shy relative's. If those two had changed places, and the fibs, the crumbs, the three times, your notes and your minutes were the same, you'd get the same hint. That it gives away nothing about a fib that you haven't heard is only tested.
 
 ## What's checked for each case, before it's played
 A solver checks each random draft, and one that fails is thrown away. It's proved that, thanks to that check, this holds of every case that's played:
 
-- You can walk from any room to any other, and each relative is the one who answers in some room.
+- You can walk from any room to any other, and every relative is in a room where you can ask them.
 - Every fib is false. The fibber was in another room, and one with a secret was alone there.
 - In a tricky case, the clues at the two ends of the crumbs leave three times.
 - If you ask every question (in a tricky case, just those about the three times), search every room and challenge each fib that your notes contradict, in any order, then you catch every fib, and your notes leave only the thief.
