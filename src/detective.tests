@@ -638,3 +638,41 @@ test "in tricky case 0, a shy fib counts for nothing, and naming its teller is w
   her.press("p")
   expect her.screen.contains("Tricky case 1 ") and her.screen.contains("Party in 40 minutes")
 }
+
+const hunch_warning = " Your notes leave more than one suspect, so naming anyone is only a hunch."
+
+// Looks at the lineup with nobody chosen and then with each relative, and backs out.
+fn Detective.is_warned(edit self) -> Bool {
+  @press("a")
+  is_warned = @screen.lines().has(hunch_warning)
+  for person in Person.all {
+    @press("{Int(person) + 1}")
+    expect @screen.contains("Was it {person.title}?")
+    expect @screen.lines().has(hunch_warning) == is_warned
+  }
+
+  @press("a")
+  is_warned
+}
+
+test "in case 0, the lineup still warns her when Uncle Ted would rather not say" {
+  var her = Detective.new(0)
+  _ = her.follow_hints_until(hint => hint == :compare(:study, 2))
+  her.compare(:study, 2)
+  expect her.would_not_say == [:uncle] and her.screen.contains("Party in 48 minutes")
+  expect her.is_warned()
+
+  expect her.follow_hints().last() == :name_the_thief and her.screen.contains("Party in 34 minutes")
+  expect not her.is_warned() and her.accuse(:uncle) == []
+}
+
+test "in case 15, the lineup warns her when only the doors clear Dad" {
+  var her = Detective.new(15)
+  _ = her.follow_hints_until(hint => hint == :investigate(:ask(:dad, 4)))
+  her.follow(:ask(:dad, 4))
+  expect her.screen.contains("Party in 44 minutes") and her.is_warned()
+
+  her.press("a4\r")
+  expect her.story().title == "A good hunch!"
+  expect her.story().passage()[0] == "You're right, though your notes hadn't ruled out Dad."
+}

@@ -43,3 +43,9 @@ test "a tricky case's page of rules says what's different, and leaves nothing ou
   expect ordinary.lines()[7..23].all(line => screen.lines().has(line))
   expect not ordinary.contains("shy") and not ordinary.contains("40")
 }
+
+test "both pages of rules say what counts as proof" {
+  var state = App.new(12, each(Level.all))
+  screen = frame_of(edit state).text()
+  expect screen.contains("Only what your notes say is proof, not the doors or how someone behaves.")
+}
