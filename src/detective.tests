@@ -266,6 +266,8 @@ fn Detective.grid(self, count: Size) -> List<(Text, List<Text>)> {
   lines[top + 1..top + 1 + count].map(line => cells(line))
 }
 
+const hunch_warning = " Your notes leave more than one suspect, so naming anyone is only a hunch."
+
 fn Detective.check_grid_and_lineup(edit self) {
   @press("n")
   rows = @grid(10)
@@ -280,6 +282,7 @@ fn Detective.check_grid_and_lineup(edit self) {
   @press("na")
   lineup = @grid(7)
   expect lineup[0] == rows[0]
+  expect @screen.lines().has(hunch_warning) == (@suspects().size > 1)
   for index, (heading, squares) in lineup[1..] {
     (name, person) = reader.person_names[index]
     expect heading == "{index + 1} {name}"
@@ -639,8 +642,6 @@ test "in tricky case 0, a shy fib counts for nothing, and naming its teller is w
   expect her.screen.contains("Tricky case 1 ") and her.screen.contains("Party in 40 minutes")
 }
 
-const hunch_warning = " Your notes leave more than one suspect, so naming anyone is only a hunch."
-
 // Looks at the lineup with nobody chosen and then with each relative, and backs out.
 fn Detective.is_warned(edit self) -> Bool {
   @press("a")
@@ -675,4 +676,27 @@ test "in case 15, the lineup warns her when only the doors clear Dad" {
   her.press("a4\r")
   expect her.story().title == "A good hunch!"
   expect her.story().passage()[0] == "You're right, though your notes hadn't ruled out Dad."
+}
+
+// Tries naming the thief, on a copy of the game.
+fn Detective.would_prove_it(self) -> Bool {
+  var her = copy self
+  her.press("a{Int(@actual().thief) + 1}\r")
+  expect her.screen.contains("★ Named the thief")
+  her.screen.contains("★ Proved it")
+}
+
+test "at each step, the lineup warns her exactly when naming the thief wouldn't prove it" (
+  number: u32,
+) {
+  set_time_limit(120s)
+  var her = Detective.new(number, each(Level.all))
+  loop {
+    expect her.is_warned() == not her.would_prove_it()
+    match her.hint() {
+      :compare(room, time) => her.compare(room, time)
+      :investigate(lead) | :keep_looking(_, lead) => her.follow(lead)
+      :name_the_thief | :guess => break
+    }
+  }
 }
