@@ -17,6 +17,7 @@
 11. Until I accuse someone, the game treats the thief and a shy relative alike, in words, colours, counts and hints. Only what my notes say tells them apart.
 12. In a tricky case, if I've spent at most 4 minutes on wrong challenges and on questions outside the three times, then whatever else I've done, doing what the hints say from there wins all four stars.
 13. A hint never asks me where someone was when my notebook is already sure of it, unless a star is still missing and it has no other question or search left to suggest.
+14. The lineup warns me exactly when naming the thief wouldn't win "Proved it".
 
 ## Other rules
 - Three or four relatives have a secret, and the thief may be one of them. The thief also fibs about the time of the theft, and when caught won't say where they really were.
@@ -27,14 +28,14 @@
 - The Kitchen's clue and the hidden cake, at the end of the crumbs, narrow the theft down to three times. Every fib is about one of them.
 - The party is a real deadline, counted in actions and not in real time. When time runs out, she can still read her notebook and challenge, and has to name someone.
 - She needn't stand by a relative to challenge them.
-- A challenge and the "Proved it" star go only by what the notes say, and not by where a teller must have stood or how someone behaves when caught.
+- A challenge and the "Proved it" star go only by what the notes say, and not by where a teller must have stood or how someone behaves when caught. Both levels' pages of rules say that only her notes count as proof.
 - Walking, hints, right challenges, and repeating a question or a search take no time. A search can start with one minute left.
 - A hint points first to a fib that her notes contradict, even when time is up. It never names the thief or says what a secret is.
 - With one suspect left and time to spare, a hint says that she could name the thief, and whether the cake, a secret or both are missing. It gives one step: along the crumbs if the cake is missing or a tricky case's trail isn't all searched, and otherwise a new question or search. If nothing is missing or time is up, it only says to press a and name the thief.
 - At both levels, a hint passes over a question if a sure note puts that relative in a room at that time: a clue, a companion's word or a glimpse. A note about another time doesn't count, nor does one that only shows where they weren't. She may still ask it herself, for the usual minute.
 - When only such questions are left and a star is missing, a hint goes back to them in its usual order, but starts with relatives whom her notes don't show in company, since only they could be fibbing.
 - A fib that's crossed out stays in the notebook. Challenging it again succeeds, but unlocks nothing.
-- The lineup has the notebook's row for the cake, above the relatives.
+- The lineup has the notebook's row for the cake, above the relatives. Its warning about a hunch is the same before and after she chooses, whoever she chooses, and she can still name anyone.
 - Backing out of the lineup leads to the house, even if she opened it from the notebook.
 - Any accusation ends the case and shows the real afternoon. There's a star each for naming the thief, proving it, finding the cake and unlocking every secret. The next case has the next number, and the same level.
 - The q key asks first if an unfinished case has any notes, in a window of any size. It also works while the box with a hint or a challenge's outcome is open, and that box is still there if she keeps going. Ctrl-C quits at once. In a window that's too small, the game waits.

@@ -30,7 +30,7 @@ Clues never lie, and nobody fibs about seeing someone else or the cake. So a not
 
 Here Mum says that only she and Dad were in the Hall at 3:00, but Gran says that she was there alone. Pick those two notes, and Gran has some explaining to do.
 
-A challenge and the "Proved it" star go only by what the notes say: where a teller must have stood, and how someone behaves when caught, are grounds for a hunch and no more.
+A challenge and the "Proved it" star go only by what the notes say: where a teller must have stood, and how someone behaves when caught, are grounds for a hunch and no more. The lineup warns you for as long as your notes leave more than one suspect.
 
 A hint points to a fib that your notes contradict, or else to the crumbs, a question or a search. It passes over a question if a sure note already shows where that relative was then, though you can still ask it yourself. It only comes back to such a question when a star is still missing and it has nothing else to suggest, since you can't catch a fib that you haven't heard, and a relative may have glimpsed someone.
 

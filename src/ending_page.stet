@@ -23,6 +23,13 @@ pub fn lineup(edit state: App, chosen: Person?) {
     })
 
     ui.label(" A question mark means that you only have their own word for it.", style: look.faint)
+    if state.game.has_several_suspects() {
+      ui.label(
+        " Your notes leave more than one suspect, so naming anyone is only a hunch.",
+        style: look.urgent,
+      )
+    }
+
     if chosen is some(person) {
       ui.label(
         " Was it {person.title}? You only get one try. Press Enter if you're sure.",

@@ -300,6 +300,13 @@ pub fn Game.challenge(edit self, a: Entry, b: Entry) -> Challenge {
   :succeeded(fresh)
 }
 
+pub fn Game.has_several_suspects(self) -> Bool {
+  // The lineup warns her by this, so it's true exactly when she can't yet prove who did it.
+  claim result == (@verdict(@case.actual.thief) != :proved)
+
+  @notes.suspects().size > 1
+}
+
 pub fn Game.verdict(self, accused: Person) -> Verdict {
   // She's never told that she's wrong after the notebook has cleared everyone else.
   claim (result is :proved) == (@notes.suspects() == [accused])

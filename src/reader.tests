@@ -312,6 +312,7 @@ fn promised_by(rule: Str) -> List<Evidence> {
     "What a fibber owns up to is always true, even if they say they were alone." => [:confession]
     "The cake was taken from the Kitchen at 2:00, 2:30, 3:00, 3:30, 4:00 or 4:30."
       | "Anyone who says they were ALONE might be fibbing, to hide a little secret."
+      | "Only what your notes say is proof, not the doors or how someone behaves."
       | "The crumbs show which times matter, so follow them before you ask around."
       | "Someone who won't say where they were may be innocent, and just shy."
       | "Pick two notes that can't both be true, and a fibber will have to own up." => []

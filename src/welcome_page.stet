@@ -20,6 +20,7 @@ const rules = [
   "Anyone who says they were ALONE might be fibbing, to hide a little secret.",
   "Pick two notes that can't both be true, and a fibber will have to own up.",
   "What a fibber owns up to is always true, even if they say they were alone.",
+  "Only what your notes say is proof, not the doors or how someone behaves.",
 ]
 
 const tricky_rules = [
@@ -44,9 +45,9 @@ fn opening(level: Level) -> List<Text> {
 pub fn show(edit state: App) {
   level = state.game.case.level
 
-  // A tricky case's two extra rules take the place of the margins above and below.
-  ui.column(height: :fill, gap: 1, padding: (1, if level is :tricky { 0 } else { 1 }), () => {
-    ui.row(gap: 3, () => {
+  ui.column(height: :fill, padding: (1, 0), () => {
+    // A tricky case's two extra rules take the place of the margins above and below the opening.
+    ui.row(gap: 3, padding: (0, if level is :tricky { 0 } else { 1 }), () => {
       ui.column(width: :fixed(15), () => {
         for line in cake { ui.label(line, style: look.golden) }
       })
@@ -62,6 +63,7 @@ pub fn show(edit state: App) {
       }
     })
 
+    ui.label("")
     ui.column(() => {
       ui.label("What to do", style: look.strong)
       instruction("←↑↓→", "Walk from room to room.")

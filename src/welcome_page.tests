@@ -48,4 +48,7 @@ test "both pages of rules say what counts as proof" {
   var state = App.new(12, each(Level.all))
   screen = frame_of(edit state).text()
   expect screen.contains("Only what your notes say is proof, not the doors or how someone behaves.")
+
+  // The page is full, so its last line has to be there too.
+  expect screen.contains("Thinking is free, so take as long as you like.")
 }
