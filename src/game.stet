@@ -191,6 +191,13 @@ pub fn Game.ask(edit self, time: Time) -> (Person, List<Entry>) {
       and @has_asked(result.0, time)
   }
 
+  // Nobody tells her a fib that she has caught.
+  claim if succeeds {
+    every fib in @case.fibs {
+      if @has_caught(fib) { not result.1.has(fib.entry()) }
+    }
+  }
+
   claim @minutes_wasted - old @minutes_wasted
     == if @case.matters(time) { 0 } else { old @minutes_left - @minutes_left }
 

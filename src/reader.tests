@@ -159,15 +159,36 @@ const small_talk = [
   "Little sisters are so nosy.",
 ]
 
-// Returns who was asked, about when, and what they said.
-pub fn interview(passage: [Text]) -> (Person, Time, List<Fact>) {
+// Returns who was asked, about when, and their words.
+fn exchange(passage: [Text]) -> (Person, Time, Text) {
   [question, reply] = passage else panic("an interview is a question and a reply")
   asked = wording(question)
   expect asked.form == `You: "Where were you at WHEN, and who did you see?"`
   (name, some(quote)) = reply.trim_suffix("\"").cut_text(": \"") else panic("nobody spoke: {reply}")
-  speaker = wording(name).people[0]
+  (wording(name).people[0], asked.times[0], quote)
+}
+
+// Returns who was asked, about when, and what they said.
+pub fn interview(passage: [Text]) -> (Person, Time, List<Fact>) {
+  (speaker, time, quote) = exchange(passage)
   answer = small_talk.filter_map(opener => quote.strip_prefix("{opener} ")).first() else quote
-  (speaker, asked.times[0], speech(speaker, answer))
+  (speaker, time, speech(speaker, answer))
+}
+
+pub type Retraction = alone_in(Room) | not_in(Room)
+
+// Reads an interview with someone whose fib she has caught.
+pub fn retraction(passage: [Text]) -> (Person, Time, Retraction) {
+  (speaker, time, quote) = exchange(passage)
+  Wording { form, rooms, times, .. } = wording(quote)
+  expect times == [time]
+  match form {
+    "You caught me! At WHEN I was really in the WHERE, all by myself." =>
+      (speaker, time, :alone_in(rooms[0]))
+    "You caught me! I wasn't in the WHERE at WHEN, and I'd rather not say where I was." =>
+      (speaker, time, :not_in(rooms[0]))
+    else => panic("this doesn't take a fib back: {quote}")
+  }
 }
 
 // How each room shows that someone was in it, and that nobody was.
