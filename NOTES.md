@@ -18,6 +18,7 @@
 12. In a tricky case, if I've spent at most 4 minutes on wrong challenges and on questions outside the three times, then whatever else I've done, doing what the hints say from there wins all four stars.
 13. A hint never asks me where someone was when my notebook is already sure of it, unless a star is still missing and it has no other question or search left to suggest.
 14. The lineup warns me exactly when naming the thief wouldn't win "Proved it".
+15. Nobody tells me a fib that I've already caught.
 
 ## Other rules
 - Three or four relatives have a secret, and the thief may be one of them. The thief also fibs about the time of the theft, and when caught won't say where they really were.
@@ -35,6 +36,8 @@
 - At both levels, a hint passes over a question if a sure note puts that relative in a room at that time: a clue, a companion's word or a glimpse. A note about another time doesn't count, nor does one that only shows where they weren't. She may still ask it herself, for the usual minute.
 - When only such questions are left and a star is missing, a hint goes back to them in its usual order, but starts with relatives whom her notes don't show in company, since only they could be fibbing.
 - A fib that's crossed out stays in the notebook. Challenging it again succeeds, but unlocks nothing.
+- Asked again about a fib that she has caught, a relative says "You caught me!", and then where they really were if it hid a secret, or else that they weren't in that room and would rather not say. That changes no note, and works when time is up. A fib that she hasn't caught is repeated.
+- If a fib is the last thing that she heard in the house, catching it puts the room's description back in its place.
 - The lineup has the notebook's row for the cake, above the relatives. Its warning about a hunch is the same before and after she chooses, whoever she chooses, and she can still name anyone.
 - Backing out of the lineup leads to the house, even if she opened it from the notebook.
 - Any accusation ends the case and shows the real afternoon. There's a star each for naming the thief, proving it, finding the cake and unlocking every secret. The next case has the next number, and the same level.

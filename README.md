@@ -28,7 +28,7 @@ Clues never lie, and nobody fibs about seeing someone else or the cake. So a not
     The cake     there      ·          ·          ·          GONE
     Hall         ·          ·          M D G?     ·          ·
 
-Here Mum says that only she and Dad were in the Hall at 3:00, but Gran says that she was there alone. Pick those two notes, and Gran has some explaining to do.
+Here Mum says that only she and Dad were in the Hall at 3:00, but Gran says that she was there alone. Pick those two notes, and Gran has some explaining to do. If you ask her again after that, she owns up again.
 
 A challenge and the "Proved it" star go only by what the notes say: where a teller must have stood, and how someone behaves when caught, are grounds for a hunch and no more. The lineup warns you for as long as your notes leave more than one suspect.
 

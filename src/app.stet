@@ -5,7 +5,7 @@ import ./game { Game, Refusal }
 import ./generate
 import ./hints
 import ./house { Direction }
-import ./mystery { Level, Mystery }
+import ./mystery { Fib, Level, Mystery }
 import ./notebook { Entry }
 import ./solver
 import ./story
@@ -52,13 +52,21 @@ pub fn App.walk(edit self, direction: Direction) {
 }
 
 pub fn App.ask(edit self, time: Time) {
-  (person, answer) = @game.ask(time) catch refusal {
+  (person, reply) = @game.ask(time) catch refusal {
     @passage = [excuse(refusal)]
     return
   }
 
-  @place.turn_to(answer[0])
-  @passage = story.interview(person, time, answer)
+  match reply {
+    :answer(told) => {
+      @place.turn_to(told[0])
+      @passage = story.interview(person, time, told)
+    }
+    :caught(fib) => {
+      @place.turn_to(fib.entry())
+      @passage = story.retraction(@game.case, fib)
+    }
+  }
 }
 
 pub fn App.search(edit self) {
@@ -83,6 +91,15 @@ pub fn App.challenge(edit self) {
   outcome = @game.challenge(a, b)
   (title, passage) = story.challenge(@game.case, outcome)
   @notice = Notice { title, passage }
+
+  // She mustn't come back to the house and find the same fib still being told.
+  if outcome is :succeeded(caught) and caught.any(fib => @is_showing(fib)) {
+    @passage = story.arrival(@game.case, @game.room)
+  }
+}
+
+fn App.is_showing(self, fib: Fib) -> Bool {
+  @passage == story.interview(fib.person, fib.time, [fib.entry()])
 }
 
 pub fn App.think(edit self) {

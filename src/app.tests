@@ -1,6 +1,5 @@
 import random
 import ./house { Room }
-import ./mystery { Fib }
 import ./playthrough { clash, three_times }
 import ./reader
 

@@ -27,6 +27,9 @@ pub spec fn minutes_to_spare(level: Level) -> Int {
 
 pub type Refusal = nobody_here | out_of_time
 
+// Someone who has been caught owns up again, in place of their answer.
+pub type Reply = answer(List<Entry>) | caught(Fib)
+
 // A challenge that succeeds lists who owned up. That's nobody if the fib was crossed out already.
 pub type Challenge = succeeded(List<Fib>) | both_could_be_true
 
@@ -174,8 +177,8 @@ fn pay_unless_repeated(edit minutes_left: Size, minutes: Size, is_repeated: Bool
   spend(edit minutes_left, minutes)
 }
 
-// Asks the relative in this room about a time. Returns who that is, and their answer.
-pub fn Game.ask(edit self, time: Time) -> (Person, List<Entry>) {
+// Asks the relative in this room about a time. Returns who that is, and their reply.
+pub fn Game.ask(edit self, time: Time) -> (Person, Reply) {
   claim fails == match @case.relative_in(@room) {
     some(person) => old @minutes_left == 0 and not (old self).has_asked(person, time)
     none => true
@@ -186,15 +189,22 @@ pub fn Game.ask(edit self, time: Time) -> (Person, List<Entry>) {
   // She writes down the whole answer, and nothing else.
   claim if succeeds {
     @case.relative_in(@room) == result.0
-      and result.1 == @case.answer(result.0, time)
-      and @notes.is_union_of((old @notes).entries, result.1)
+      and @notes.is_union_of((old @notes).entries, @case.answer(result.0, time))
       and @has_asked(result.0, time)
   }
 
-  // Nobody tells her a fib that she has caught.
+  // That's what she hears too, unless it's a fib that she has caught.
   claim if succeeds {
+    match result.1 {
+      :answer(told) => told == @case.answer(result.0, time)
+      :caught(fib) => @case.fib_by(result.0, time) == fib and (old self).has_caught(fib)
+    }
+  }
+
+  // Nobody tells her a fib that she has caught.
+  claim if succeeds and result.1 is :answer(told) {
     every fib in @case.fibs {
-      if @has_caught(fib) { not result.1.has(fib.entry()) }
+      if @has_caught(fib) { not told.has(fib.entry()) }
     }
   }
 
@@ -210,7 +220,8 @@ pub fn Game.ask(edit self, time: Time) -> (Person, List<Entry>) {
   answer = @case.answer(person, time)
   @notes.write(answer)
   proof to_do.question_is_done(@case, old @notes, @notes, person, time)
-  (person, answer)
+  if @case.fib_by(person, time) is some(fib) and @has_caught(fib) { return (person, :caught(fib)) }
+  (person, :answer(answer))
 }
 
 pub fn Game.search(edit self) -> Entry {

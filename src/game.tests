@@ -55,9 +55,9 @@ test "two fibbers who name the same room both own up" {
   case.fibs[3].cover = :hall
   var current = Game.new(case)
   expect current.walk(:east) and current.walk(:east)
-  (_, gran) = current.ask(2)
+  (_, :answer(gran)) = current.ask(2) else panic("she isn't caught yet")
   expect current.walk(:south)
-  (_, ben) = current.ask(2)
+  (_, :answer(ben)) = current.ask(2) else panic("nor is he")
   expect current.challenge(gran[0], ben[0]) == :succeeded([case.fibs[0], case.fibs[3]])
 }
 

@@ -46,11 +46,24 @@ pub fn arrival(case: Mystery, room: Room) -> List<Text> {
   passage
 }
 
+fn exchange(person: Person, time: Time, reply: Str) -> List<Text> {
+  ["You: \"Where were you at {clock(time)}, and who did you see?\"", "{person.title}: \"{reply}\""]
+}
+
 pub fn interview(person: Person, time: Time, answer: [Entry]) -> List<Text> {
-  [
-    "You: \"Where were you at {clock(time)}, and who did you see?\"",
-    "{person.title}: \"{openers(person)[time % 3]} {words.spoken(person, answer)}\"",
-  ]
+  exchange(person, time, "{openers(person)[time % 3]} {words.spoken(person, answer)}")
+}
+
+// She asks again about a fib that she has caught, and hears no more than its confession told her.
+pub fn retraction(case: Mystery, fib: Fib) -> List<Text> {
+  truth = if fib.secret is none {
+    "I wasn't in the {fib.cover.title} at {clock(fib.time)}, and I'd rather not say where I was."
+  } else {
+    room = case.actual.room_of(fib.person, fib.time)
+    "At {clock(fib.time)} I was really in the {room.title}, all by myself."
+  }
+
+  exchange(fib.person, fib.time, "You caught me! {truth}")
 }
 
 pub fn search(case: Mystery, room: Room, clue: Entry) -> List<Text> {

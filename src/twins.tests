@@ -51,6 +51,19 @@ fn challenge(edit state: App, fib: Fib) {
   state.challenge()
 }
 
+// Goes back to someone who has been caught, on a copy of both games.
+fn Twins.ask_again(self, fib: Fib) {
+  var next = copy self, rng = random.new(1)
+  while next.one.game.case.relative_in(next.one.game.room) != fib.person {
+    direction = Direction.all[rng.below(4)]
+    next.one.walk(direction)
+    next.other.walk(direction)
+  }
+
+  next.expect_same_screen("{fib.time + 1}")
+  expect next.one.passage[1].contains("You caught me!")
+}
+
 // Returns who has said that they'd rather not say.
 fn Twins.play(edit self, edit rng: Rng) -> List<Person> {
   var silent = List<Person>()
@@ -72,6 +85,7 @@ fn Twins.play(edit self, edit rng: Rng) -> List<Person> {
       challenge(edit @one, fib)
       challenge(edit @other, fib)
       for keys in ["", "\r"] { @expect_same_screen(keys) }
+      @ask_again(fib)
       @look_everywhere(edit rng)
       if fib.secret is none { silent.push(fib.person) }
     }
