@@ -736,3 +736,28 @@ test "in tricky case 1, the thief and shy Ben own up alike, and Ben repeats his 
     == `Ben: "You caught me! At 3:00 I was really in the Garage, all by myself."`
   expect her.screen.contains("Party in 15 minutes")
 }
+
+test "in cases 187 and 3, the hints don't ask about times that the crumbs rule out" {
+  var her = Detective.new(187)
+  expect not her.follow_hints()
+    .any(hint => hint is :investigate(:ask(_, 0 | 1 | 5)) | :keep_looking(_, :ask(_, 0 | 1 | 5)))
+  expect her.screen.contains("Party in 28 minutes") and her.accuse(her.actual().thief) == []
+
+  her = Detective.new(3)
+  _ = her.follow_hints()
+  expect her.screen.contains("Party in 28 minutes") and her.accuse(her.actual().thief) == []
+}
+
+test "in case 62, the hints still win every star after five wrong challenges" {
+  var her = Detective.new(62)
+  her.follow_all([:search(:kitchen), :search(:lounge)])
+  (a, b) = (copy her.heard[0], copy her.heard[1])
+  for _ in 0..5 {
+    her.challenge(a, b)
+    her.press("\rn")
+  }
+
+  expect her.screen.contains("Party in 46 minutes")
+  _ = her.follow_hints()
+  expect her.screen.contains("Party in 15 minutes") and her.accuse(her.actual().thief) == []
+}
