@@ -132,6 +132,20 @@ pub fn next_step(current: Game) -> Hint {
   :keep_looking(:secret, question_or_search(current))
 }
 
+// A hint never spends her minutes on a time that the crumbs rule out, or might yet. It asks only
+// once she has followed them all the way, and only about a time between their two clues.
+pub proof fn hints_keep_to_the_three_times(current: Game) {
+  require solver.is_fit_to_play(current.case)
+  claim if next_step(current) is :investigate(lead) | :keep_looking(_, lead) {
+    if lead is :ask(_, time) {
+      (every room in current.case.trail { current.has_searched(room) })
+        and current.case.clue(:kitchen).fact is :cake_there(seen)
+        and current.case.clue(current.case.hiding_place()).fact is :cake_gone(hidden)
+        and seen < time < hidden
+    }
+  }
+}
+
 // Two tricky cases get the same hint if her notes, the time, the crumbs and the fibs are the same,
 // whoever took the cake in each, and in whatever order their fibs are listed.
 pub proof fn hints_ignore_who_did_it(one: Game, other: Game) {

@@ -90,6 +90,18 @@ test "whatever she has done so far, each hint teaches her something, and they wi
   _ = check_hints_from(current)
 }
 
+test "in ordinary cases 0 to 199, the hints make up for every question about the wrong times" {
+  set_time_limit(120s)
+  var current = Game.new(generate.case_numbered(u32(each(0..200))))
+  times = playthrough.three_times(current.case)
+  for question in questions_about(every_time.filter(time => not times.has(time))) {
+    follow(edit current, question)
+  }
+
+  expect current.minutes_left == 42
+  _ = check_hints_from(current)
+}
+
 type TrickyJobCount = Int where 0 <= it <= 27
 type MistakeCount = Int where 0 <= it <= 2
 
@@ -122,8 +134,8 @@ test "in tricky cases 0 to 199, the hints make up for four questions about the w
   _ = check_hints_from(current)
 }
 
-test "in a tricky case, the crumbs come first even if she has found the cake by luck" {
-  var case = Mystery { ..samples.case(), level: :tricky }
+test "the crumbs come first even if she has found the cake by luck" {
+  var case = Mystery { ..samples.case(), level: each(Level.all) }
   case.fibs.push(Fib { person: :dad, time: 3, cover: :lounge, secret: :nap })
   var current = Game.new(case)
   follow(edit current, :search(:laundry))

@@ -140,8 +140,7 @@ test "in tricky cases 0 to 199, 36 minutes catch every fib and leave only the th
 fn steps_left(current: Game) -> List<hints.Lead> {
   known = current.notes.sure_facts()
   var urgent = List<hints.Lead>(), others = List<hints.Lead>()
-  for time in 0..6 {
-    if current.case.level == :tricky and not three_times(current.case).has(time) { continue }
+  for time in three_times(current.case) {
     is_urgent = Person.all.any(person => had_a_chance_at(known, person, time))
     for person in Person.all.filter(person => not current.has_asked(person, time)) {
       if is_urgent { urgent.push(:ask(person, time)) } else { others.push(:ask(person, time)) }
@@ -174,12 +173,9 @@ fn expected_step(current: Game) -> hints.Lead? {
 // A lead has to be new, and she has to have time for it.
 fn check_lead(current: Game, lead: hints.Lead) {
   expect current.minutes_left > 0
-  if current.case.level == :tricky {
-    expect (lead is :follow_crumbs(_))
-      == current.case.trail.any(room => not current.has_searched(room))
-    if lead is :ask(_, time) { expect three_times(current.case).has(time) }
-  }
-
+  expect (lead is :follow_crumbs(_))
+    == current.case.trail.any(room => not current.has_searched(room))
+  if lead is :ask(_, time) { expect three_times(current.case).has(time) }
   if lead is not :follow_crumbs(_) { expect expected_step(current) == lead }
   match lead {
     :follow_crumbs(room) => {
@@ -224,7 +220,6 @@ pub fn check_hint(current: Game) {
       expect left == [current.case.actual.thief]
       expect (missing is :cake | :both) == lacks_cake
         and (missing is :secret | :both) == lacks_secret
-      if current.case.level == :ordinary { expect (lead is :follow_crumbs(_)) == lacks_cake }
       check_lead(current, lead)
     }
     :name_the_thief => {
