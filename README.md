@@ -32,12 +32,14 @@ Here Mum says that only she and Dad were in the Hall at 3:00, but Gran says that
 
 A challenge and the "Proved it" star go only by what the notes say: where a teller must have stood, and how someone behaves when caught, are grounds for a hunch and no more. The lineup warns you for as long as your notes leave more than one suspect.
 
-A hint points to a fib that your notes contradict, or else to the crumbs, a question or a search. It passes over a question if a sure note already shows where that relative was then, though you can still ask it yourself. It only comes back to such a question when a star is still missing and it has nothing else to suggest, since you can't catch a fib that you haven't heard, and a relative may have glimpsed someone.
+The Kitchen's clue and the hidden cake leave three times, and every fib is about one of them.
+
+A hint points to a fib that your notes contradict, or else to the crumbs, and once those are finished to a search or a question about the three times. You can ask about any time yourself. A hint passes over a question if a sure note already shows where that relative was then, though you can still ask it yourself. It only comes back to such a question when a star is still missing and it has nothing else to suggest, since you can't catch a fib that you haven't heard, and a relative may have glimpsed someone.
 
 ## Tricky cases
 Once you've learned the game, start it with `--tricky`, or press t on the page of rules before you have any notes. That switches between the two levels' cases of the same number, and the next case keeps the level.
 
-- **You have 40 minutes,** which is too few to ask everything. The Kitchen's clue and the hidden cake leave three times, and every fib is about one of them. Searching every room and asking everyone about those times takes 36 minutes, so you have 4 to spare. Hints follow the crumbs first, and keep to the three times.
+- **You have 40 minutes,** which is too few to ask everything. Searching every room and asking everyone about the three times takes 36 minutes, so you have 4 to spare.
 - **One or two innocent relatives are shy.** They fib too, and when caught they'd "rather not say", just like the thief. Only other evidence clears them, so work out when the cake went and who could have been in the Kitchen. The lineup shows the cake's row to help with that. A shy fib isn't a secret, and no star needs it caught. The ending tells what they were really doing.
 
 ## What's proved
@@ -53,9 +55,9 @@ These are about the facts in the game. None of them covers the words or the draw
 - An accusation is judged proved exactly when the sure notes leave only that person, and wrong exactly when it isn't the thief.
 - In an ordinary case, unless you make a wrong challenge, the hour never runs out.
 - There's always a hint to give. Any step that it gives is still open to you: a fib that your notes contradict and you haven't caught, or a new question or search before time is up. It gives no step only if time is up, or naming the thief would win all four stars.
-- A hint passes over a question if a sure note already puts that relative in a room at that time. It comes back to one only if a star is still missing, you've searched every room, and no other question is left (in a tricky case, about the three times). The answer may still tell you nothing new.
-- In a tricky case, a hint never suggests a question outside the three times.
-- The hints stop only when naming the thief would win all four stars, unless you've wasted too much time. In an ordinary case, you can spend 6 minutes on wrong challenges. In a tricky case, you can spend 4 in all, on wrong challenges and on questions outside the three times.
+- A hint passes over a question if a sure note already puts that relative in a room at that time. It comes back to one only if a star is still missing, you've searched every room, and no other question about the three times is left. The answer may still tell you nothing new.
+- A hint suggests a question only once you've searched all along the crumbs, and never one outside the three times.
+- The hints stop only when naming the thief would win all four stars, unless you've wasted too much time. In an ordinary case, you can spend 6 minutes on wrong challenges, and ask whatever you like. In a tricky case, you can spend 4 in all, on wrong challenges and on questions outside the three times.
 - In a tricky case, a hint treats the thief's fib just like a shy relative's. If those two had changed places, and the fibs, the crumbs, the three times, your notes and your minutes were the same, you'd get the same hint. That it gives away nothing about a fib that you haven't heard is only tested.
 
 ## What's checked for each case, before it's played
@@ -63,8 +65,8 @@ A solver checks each random draft, and one that fails is thrown away. It's prove
 
 - You can walk from any room to any other, and every relative is in a room where you can ask them.
 - Every fib is false. The fibber was in another room, and one with a secret was alone there.
-- In a tricky case, the clues at the two ends of the crumbs leave three times.
-- If you ask every question (in a tricky case, just those about the three times), search every room and challenge each fib that your notes contradict, in any order, then you catch every fib, and your notes leave only the thief.
+- The clues at the two ends of the crumbs leave three times.
+- If you ask every question about the three times, search every room and challenge each fib that your notes contradict, in any order, then you catch every fib, and your notes leave only the thief.
 
 ## What's only tested
 - **The words.** A separate reader turns them back into facts, and fails on a sentence that it doesn't know. It reads every note, clue and hint that could be worded, and each kind of answer for every person, room and time. In generated cases, it holds the interviews, searches, confessions, the thief's last speech and where the ending puts a shy relative against the real afternoon. Of a secret, a motive or what a shy relative was doing, it only checks that no other relative, room or time is named. On the page of rules, it reads which evidence can be trusted. It doesn't read the rest of that page, or the scenery.

@@ -20,7 +20,7 @@ pub const minutes_for_mistake = 2
 claim family_size * time_count * minutes_to_ask + Room.all.size * minutes_to_search
   < minutes_to_party(:ordinary)
 
-// How long she can waste, and still do all that matters.
+// How long she can waste, and still do all that the case allows for.
 pub spec fn minutes_to_spare(level: Level) -> Int {
   if level is :tricky { 4 } else { 6 }
 }
@@ -41,7 +41,7 @@ pub type Game {
   pub readonly room: Room = :kitchen,
   pub readonly minutes_left: Size,
 
-  // What she has spent on wrong challenges, and on questions about times that don't matter.
+  // What she has spent on wrong challenges, and on questions that the case doesn't allow for.
   pub readonly minutes_wasted: ProofOnly<Int> = proof_only(0),
 }
   // Unless she wastes more than she can spare, there's time for all that's still to do.
@@ -115,10 +115,13 @@ pub proof fn thorough_detective_wins(current: Game) {
   notebook_can_be_trusted(current)
 }
 
-// Only what she wastes can make her run out of time, and in an ordinary case every time matters.
+// Only what she wastes can make her run out of time, and in an ordinary case no question is a
+// waste.
 pub proof fn there_is_time_for_everything(current: Game) {
   claim current.minutes_wasted > 0 or current.minutes_left > 0
-  claim every time: Time { current.case.level is :tricky or current.case.matters(time) }
+  claim every time: Time {
+    current.case.level is :tricky or current.case.allows_for(time)
+  }
 }
 
 pub fn Game.new(take case: Mystery) -> Game {
@@ -209,11 +212,11 @@ pub fn Game.ask(edit self, time: Time) -> (Person, Reply) {
   }
 
   claim @minutes_wasted - old @minutes_wasted
-    == if @case.matters(time) { 0 } else { old @minutes_left - @minutes_left }
+    == if @case.allows_for(time) { 0 } else { old @minutes_left - @minutes_left }
 
   person = @case.relative_in(@room) else fail Refusal.nobody_here
   pay_unless_repeated(edit @minutes_left, minutes_to_ask, @has_asked(person, time))
-  if not @case.matters(time) {
+  if not @case.allows_for(time) {
     @minutes_wasted = proof_only(@minutes_wasted + (old @minutes_left - @minutes_left))
   }
 

@@ -41,16 +41,17 @@ test "case 12 stays the same" {
 
 test "until someone confesses, there are three suspects and the thief's story holds" (number: u32) {
   case = case_numbered(number)
-  notes = solver.open_evidence(case)
-  expect Person.all.count(person => had_a_chance(notes.sure_facts(), person)) >= 3
+  entries = before_any_challenge(case)
+  known = entries.filter(entry => entry.is_sure()).map(entry => entry.fact)
+  expect Person.all.count(person => had_a_chance(known, person)) >= 3
 
   [alibi] = case.answer(case.actual.thief, case.actual.taken_at) else panic("a fib is one entry")
-  expect not notes.entries.any(entry => clash(entry.fact, alibi.fact))
+  expect not entries.any(entry => clash(entry.fact, alibi.fact))
 }
 
 test "no note, even a confession, puts anyone in the kitchen as the cake goes" (number: u32) {
   case = case_numbered(number, each(Level.all))
-  for entry in solver.all_evidence(case).entries {
+  for entry in before_any_challenge(case) + case.fibs.flat_map(fib => case.confession(fib)) {
     for (_, room, time) in placements(entry.fact) {
       expect (room, time) != (:kitchen, case.actual.taken_at)
     }

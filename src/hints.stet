@@ -125,11 +125,7 @@ pub fn next_step(current: Game) -> Hint {
   if current.has_every_secret() { return :name_the_thief }
 
   // She may have come across the cake by luck, and still not know which times matter.
-  if current.case.level is :tricky and crumbs(current) is some(lead) {
-    return :keep_looking(:secret, lead)
-  }
-
-  :keep_looking(:secret, question_or_search(current))
+  :keep_looking(:secret, crumbs(current) else question_or_search(current))
 }
 
 // A hint never spends her minutes on a time that the crumbs rule out, or might yet. It asks only

@@ -217,6 +217,20 @@ test "with no time left, all that she can do is guess" {
   expect next_step(current) == :guess
 }
 
+// Has every clue, every answer that there's time for, and every confession.
+fn fullest_notebook(case: Mystery) -> Notebook {
+  var notes = Notebook.new()
+  notes.write(Room.all.map(room => case.clue(room)))
+  for person in Person.all {
+    for time in every_time.filter(time => case.allows_for(time)) {
+      notes.write(case.answer(person, time))
+    }
+  }
+
+  while solver.exposed_fibs(case, notes).first() is some(fib) { case.own_up(fib, edit notes) }
+  notes
+}
+
 // A friend's copy may be older than hers.
 test "cases 0 to 49 keep their houses, afternoons and evidence" {
   set_time_limit(120s)
@@ -228,7 +242,7 @@ test "cases 0 to 49 keep their houses, afternoons and evidence" {
   for number in 0..50 {
     case = generate.case_numbered(u32(number), level)
     digest.add("{case.plan} {case.actual} {case.motive} {case.trail} {case.waiting_in} {case.fibs}")
-    digest.add("{solver.all_evidence(case).entries}")
+    digest.add("{fullest_notebook(case).entries}")
   }
 
   expect codec.hex(digest.digest()) == expected
@@ -242,5 +256,5 @@ test "ordinary cases 0 to 49 keep their hints" {
   }
 
   expect codec.hex(digest.digest())
-    == "b0e8cffeb5f3cee08669f6832c04ead4102fac75b11940dd687736e4866f8a14"
+    == "da84cf8bc958ff02f003714755053d1cba3a7eacad0a71e3b2af3c4ffaf8fb70"
 }

@@ -44,12 +44,15 @@ pub fn Mystery.crumbs_lead_to(self, room: Room) -> Room? {
   @trail.get(step + 1)
 }
 
-// Whether she may have to ask about that time. A tricky case needs only the three that follow the
+// Whether she may have to ask about that time. A case needs only the three that follow the
 // kitchen's clue.
 pub fn Mystery.matters(self, time: Time) -> Bool {
   last_seen = @clue_times[Int(Room.kitchen)]
-  @level is :ordinary or last_seen < time <= last_seen + 3
+  last_seen < time <= last_seen + 3
 }
+
+// Whether her minutes allow for asking everyone about that time, even if it doesn't matter.
+pub fn Mystery.allows_for(self, time: Time) -> Bool { @level is :ordinary or @matters(time) }
 
 pub fn Mystery.relative_in(self, room: Room) -> Person? {
   Person.all.first_where(person => @waiting_in[Int(person)] == room)

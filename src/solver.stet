@@ -106,11 +106,11 @@ pub fn is_fair(case: Mystery) -> Bool {
   case.fibs.all(fib => can_own_up(fib, case.actual) and notes.crossed_out.has(fib.entry()))
     and notes.suspects() == [case.actual.thief]
     and can_be_investigated(case)
-    and (case.level is :ordinary or cake_clues_fit(case))
+    and cake_clues_fit(case)
 }
 
 fn cake_clues_fit(case: Mystery) -> Bool {
-  claim if result and case.level is :tricky { crumbs_show_what_matters(case) }
+  claim if result { crumbs_show_what_matters(case) }
 
   :cake_there(seen) = case.clue(:kitchen).fact else return false
   :cake_gone(hidden) = case.clue(case.hiding_place()).fact else return false
@@ -130,7 +130,7 @@ pub spec fn is_fit_to_play(case: Mystery) -> Bool {
   is_within_reach(case)
     and fibs_are_false(case)
     and is_solvable(case)
-    and (case.level is :ordinary or crumbs_show_what_matters(case))
+    and crumbs_show_what_matters(case)
 }
 
 // The clues at the two ends of the crumbs leave three times, and no other time matters.

@@ -1,3 +1,4 @@
+import ./mystery { Level }
 import ./samples
 
 test "each confession exposes the next fib, until only the thief is left" {
@@ -51,14 +52,14 @@ test "a case is unfair if there's a relative whom she can't ask" {
   expect not is_fair(case)
 }
 
-test "a tricky case is unfair if it needs a question about another time" {
-  var case = samples.case()
+test "a case is unfair if it needs a question about another time" {
+  var case = Mystery { ..samples.case(), level: each(Level.all) }
   case.fibs.push(Fib { person: :gran, time: 4, cover: :hall, secret: :nap })
-  expect is_fair(case) and not is_fair(Mystery { ..case, level: :tricky })
+  expect not is_fair(case)
 }
 
-test "a tricky case is unfair unless the clues about the cake leave three times" {
-  var case = Mystery { ..samples.case(), level: :tricky }
+test "a case is unfair unless the clues about the cake leave three times" {
+  var case = Mystery { ..samples.case(), level: each(Level.all) }
   expect is_fair(case)
   case.clue_times[Int(Room.laundry)] = each(2, 3, 5)
   expect not is_fair(case)

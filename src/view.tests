@@ -178,7 +178,7 @@ fn gather_everything(edit state: App) {
     state.walk(Direction.all[rng.below(4)])
     if state.game.has_searched(state.game.room) { continue }
     for time in 0..6 {
-      if state.game.case.matters(time) { state.ask(time) }
+      if state.game.case.allows_for(time) { state.ask(time) }
     }
 
     _ = whole_screen(edit state)
