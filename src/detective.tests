@@ -761,3 +761,34 @@ test "in case 62, the hints still win every star after five wrong challenges" {
   _ = her.follow_hints()
   expect her.screen.contains("Party in 15 minutes") and her.accuse(her.actual().thief) == []
 }
+
+const ask_flo_anyway = "Your notes show where Auntie Flo was at 3:30, but ask anyway. You might hear a fib, or learn who they saw."
+
+// She does what the hints say, until one that takes time comes with so many minutes left.
+fn Detective.follow_hints_to(edit self, minutes: Int) {
+  loop {
+    match @hint() {
+      :compare(room, time) => @compare(room, time)
+      _ if @screen.contains("Party in {minutes} minutes") => return
+      :investigate(lead) | :keep_looking(_, lead) => @follow(lead)
+      :name_the_thief | :guess => panic("the hints ended too soon")
+    }
+  }
+}
+
+test "in case 2, the hint says why she should ask what she knows" {
+  var her = Detective.new(2)
+  her.follow_hints_to(30)
+  expect her.thought()
+    == "You could name the thief now, but a secret is still missing. {ask_flo_anyway}"
+
+  _ = her.follow_hints()
+  expect her.screen.contains("Party in 29 minutes") and her.accuse(:auntie) == []
+}
+
+test "in tricky case 10, it says so with four suspects left" {
+  var her = Detective.new(10, :tricky)
+  her.follow_hints_to(11)
+  expect her.suspects().size == 4 and her.state.game.has_every_secret()
+  expect her.thought() == ask_flo_anyway
+}
