@@ -210,6 +210,11 @@ pub fn check_hint(current: Game) {
     }
   }
 
+  // It tells her to ask anyway just when her notes already have the answer.
+  if hint is :investigate(lead) | :keep_looking(_, lead) {
+    expect story.thought(hint).contains("but ask anyway") == is_answered(current, lead)
+  }
+
   match hint {
     :compare(room, time) => expect contradicted.any(entry => entry.square() == (:room(room), time))
     :investigate(lead) => {
