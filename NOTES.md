@@ -1,8 +1,5 @@
 # Notes
 
-## Open questions
-- **May a hint ask what the notebook is sure of, when a star depends on it?** The ticket on hints says never, but that clashes with rules 9 and 12. A fib can't be caught until it's told, even if a clue already shows where the fibber was, and a relative who had company may be the only one who glimpsed someone. Hints that never asked would run out with a star missing in 77 of ordinary cases 0 to 199, and 54 of the tricky ones. So rules 9 and 12 are kept, and rule 13 has an exception. To drop it, either those rules or the cases would have to change. Such a hint still has the usual words, and the owner may want it to say why it's worth asking.
-
 ## Rules that must always hold
 1. A truthful relative tells me only what happened, and only what they could see from where they were.
 2. My challenge works exactly when the two entries can't both be true.
@@ -36,7 +33,7 @@
 - After any contradicted fib, hints finish the crumbs before any question, even if she came across the cake by luck.
 - With one suspect left and time to spare, a hint says that she could name the thief, and whether the cake, a secret or both are missing. It gives one step: along the crumbs if their trail isn't all searched, and otherwise a new question or search. If nothing is missing or time is up, it only says to press a and name the thief.
 - At both levels, a hint passes over a question if a sure note puts that relative in a room at that time: a clue, a companion's word or a glimpse. A note about another time doesn't count, nor does one that only shows where they weren't. She may still ask it herself, for the usual minute.
-- When only such questions are left and a star is missing, a hint goes back to them in its usual order, but starts with relatives whom her notes don't show in company, since only they could be fibbing.
+- When only such questions are left and a star is missing, a hint goes back to them in its usual order, but starts with relatives whom her notes don't show in company, since only they could be fibbing. It says that her notes show where they were, but to ask anyway, in the same words whatever the answer will be.
 - A fib that's crossed out stays in the notebook. Challenging it again succeeds, but unlocks nothing.
 - Asked again about a fib that she has caught, a relative says "You caught me!", and then where they really were if it hid a secret, or else that they weren't in that room and would rather not say. That changes no note, and works when time is up. A fib that she hasn't caught is repeated.
 - If a fib is the last thing that she heard in the house, catching it puts the room's description back in its place.

@@ -34,7 +34,7 @@ A challenge and the "Proved it" star go only by what the notes say: where a tell
 
 The Kitchen's clue and the hidden cake leave three times, and every fib is about one of them.
 
-A hint points to a fib that your notes contradict, or else to the crumbs, and once those are finished to a search or a question about the three times. You can ask about any time yourself. A hint passes over a question if a sure note already shows where that relative was then, though you can still ask it yourself. It only comes back to such a question when a star is still missing and it has nothing else to suggest, since you can't catch a fib that you haven't heard, and a relative may have glimpsed someone.
+A hint points to a fib that your notes contradict, or else to the crumbs, and once those are finished to a search or a question about the three times. You can ask about any time yourself. A hint passes over a question if a sure note already shows where that relative was then, though you can still ask it yourself. It only comes back to such a question when a star is still missing and it has nothing else to suggest, since you can't catch a fib that you haven't heard, and a relative may have glimpsed someone. Then it tells you to "ask anyway", and why.
 
 ## Tricky cases
 Once you've learned the game, start it with `--tricky`, or press t on the page of rules before you have any notes. That switches between the two levels' cases of the same number, and the next case keeps the level.

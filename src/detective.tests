@@ -405,7 +405,7 @@ fn Detective.follow(edit self, lead: Lead) {
       @wander_until(her => her.room() == room)
       _ = @search()
     }
-    :ask(person, time) => {
+    :ask(person, time) | :ask_anyway(person, time) => {
       @wander_until(her => her.relative() == person)
       @ask(person, time)
     }
@@ -429,6 +429,15 @@ fn Detective.follow_hints_until(edit self, stops_at: fn(Hint) -> Bool) -> List<H
 }
 
 fn Detective.follow_hints(edit self) -> List<Hint> { @follow_hints_until(_ => false) }
+
+// Lists the questions that these hints suggest, however they're worded.
+fn questions_in(given: [Hint]) -> List<(Person, Time)> {
+  given.filter_map(hint => {
+    :investigate(lead) | :keep_looking(_, lead) = hint else return none
+    :ask(person, time) | :ask_anyway(person, time) = lead else return none
+    (person, time)
+  })
+}
 
 // Names the one person whom her notes leave, and returns the stars that she misses.
 fn Detective.accuse(edit self, person: Person) -> List<Text> {
@@ -598,8 +607,7 @@ test "in case 12, the hint passes over Auntie Flo once Gran has spotted her" {
 
 test "in case 10, no hint asks about Dad" {
   var her = Detective.new(10)
-  expect not her.follow_hints()
-    .any(hint => hint is :investigate(:ask(:dad, _)) | :keep_looking(_, :ask(:dad, _)))
+  expect questions_in(her.follow_hints()).all(((person, _)) => person != :dad)
   expect her.screen.contains("Party in 44 minutes") and her.accuse(:gran) == []
 }
 
@@ -739,8 +747,7 @@ test "in tricky case 1, the thief and shy Ben own up alike, and Ben repeats his 
 
 test "in cases 187 and 3, the hints don't ask about times that the crumbs rule out" {
   var her = Detective.new(187)
-  expect not her.follow_hints()
-    .any(hint => hint is :investigate(:ask(_, 0 | 1 | 5)) | :keep_looking(_, :ask(_, 0 | 1 | 5)))
+  expect questions_in(her.follow_hints()).all(((_, time)) => time is 2..=4)
   expect her.screen.contains("Party in 28 minutes") and her.accuse(her.actual().thief) == []
 
   her = Detective.new(3)

@@ -27,7 +27,7 @@ fn follow(edit current: Game, lead: Lead) {
       stroll_to(edit current, room)
       _ = current.search()
     }
-    :ask(person, time) => {
+    :ask(person, time) | :ask_anyway(person, time) => {
       stroll_to(edit current, current.case.waiting_in[Int(person)])
       _ = current.ask(time)
     }
@@ -256,5 +256,5 @@ test "ordinary cases 0 to 49 keep their hints" {
   }
 
   expect codec.hex(digest.digest())
-    == "da84cf8bc958ff02f003714755053d1cba3a7eacad0a71e3b2af3c4ffaf8fb70"
+    == "8e9c04564b98a940607d4e2b59e67c6e3139dd47eac27272cb58f6fc6756dcd8"
 }

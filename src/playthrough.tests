@@ -153,7 +153,7 @@ fn steps_left(current: Game) -> List<hints.Lead> {
 
 // If it asks where someone was, lists everyone whom sure notes put in the same room, them included.
 fn known_party(current: Game, lead: hints.Lead) -> List<Person> {
-  :ask(person, time) = lead else return []
+  :ask(person, time) | :ask_anyway(person, time) = lead else return []
   placed = current.notes.sure_facts().flat_map(fact => placements(fact))
   (_, room, _) = placed.first_where(((who, _, at)) => (who, at) == (person, time)) else return []
   Person.all.filter(other => placed.has((other, room, time)))
@@ -165,9 +165,9 @@ pub fn is_answered(current: Game, lead: hints.Lead) -> Bool {
 
 fn expected_step(current: Game) -> hints.Lead? {
   steps = steps_left(current)
-  steps.first_where(step => not is_answered(current, step))
-    else steps.first_where(step => known_party(current, step).size == 1)
-    else steps.first()
+  if steps.first_where(step => not is_answered(current, step)) is some(step) { return step }
+  question = steps.first_where(step => known_party(current, step).size == 1) else steps.first()
+  if question is some(:ask(person, time)) { :ask_anyway(person, time) } else { none }
 }
 
 // A lead has to be new, and she has to have time for it.
@@ -175,7 +175,7 @@ fn check_lead(current: Game, lead: hints.Lead) {
   expect current.minutes_left > 0
   expect (lead is :follow_crumbs(_))
     == current.case.trail.any(room => not current.has_searched(room))
-  if lead is :ask(_, time) { expect three_times(current.case).has(time) }
+  if lead is :ask(_, time) | :ask_anyway(_, time) { expect three_times(current.case).has(time) }
   if lead is not :follow_crumbs(_) { expect expected_step(current) == lead }
   match lead {
     :follow_crumbs(room) => {
@@ -183,7 +183,7 @@ fn check_lead(current: Game, lead: hints.Lead) {
       expect not current.has_searched(room)
     }
     :search(room) => expect not current.has_searched(room)
-    :ask(person, time) => expect not current.has_asked(person, time)
+    :ask(person, time) | :ask_anyway(person, time) => expect not current.has_asked(person, time)
   }
 }
 

@@ -271,6 +271,8 @@ fn lead(text: Str) -> Lead {
   match form {
     "Cakes leave crumbs. Try searching the WHERE." => :follow_crumbs(rooms[0])
     "Where was WHO at WHEN? You haven't asked yet." => :ask(people[0], times[0])
+    "Your notes show where WHO was at WHEN, but ask anyway. You might hear a fib, or learn who they saw." =>
+      :ask_anyway(people[0], times[0])
     "There might be a clue in the WHERE." => :search(rooms[0])
     else => panic("this isn't a hint: {text}")
   }

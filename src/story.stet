@@ -214,6 +214,7 @@ fn suggestion(lead: Lead) -> Text {
   match lead {
     :follow_crumbs(room) => "Cakes leave crumbs. Try searching the {room.title}."
     :ask(person, time) => "Where was {person.title} at {clock(time)}? You haven't asked yet."
+    :ask_anyway(person, time) => "Your notes show where {person.title} was at {clock(time)}, but ask anyway. You might hear a fib, or learn who they saw."
     :search(room) => "There might be a clue in the {room.title}."
   }
 }

@@ -37,7 +37,12 @@ test "every clue that could be found reads back as its fact" {
 
 test "every hint that could be given reads back as its step" {
   (person, room, time) = (each(Person.all), each(Room.all), each(0..6))
-  leads: List<Lead> = [:follow_crumbs(room), :ask(person, time), :search(room)]
+  leads: List<Lead> = [
+    :follow_crumbs(room),
+    :ask(person, time),
+    :ask_anyway(person, time),
+    :search(room),
+  ]
   var steps: List<Hint> = [:compare(room, time), :name_the_thief, :guess]
   for lead in leads {
     steps.push(:investigate(lead))
