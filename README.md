@@ -48,14 +48,16 @@ These are about the facts in the game. None of them covers the words or the draw
 - A relative who isn't fibbing reports only true facts, about their own room or one that it has a door to. Clues and confessions are true too. A clue is about its own room or the cake, and the confession of a secret says where the fibber was at the time of the fib.
 - A door always lets you through, and walking takes no time.
 - Asking or searching puts the whole answer or clue in the notebook, and nothing else. It's refused only if there's nobody to ask, or if it's new and time is up. No note is ever lost.
+- No answer has a fib that you've already caught. A relative owns up in place of answering only if you've caught their fib about that time.
 - A challenge succeeds exactly when there's no way the afternoon could have gone that makes both notes true. A failed one leaves the notebook as it was.
 - After a successful challenge, at least one of the two notes is crossed out. Any fib that you picked is crossed out, and nothing else ever is. The challenge reports just the fibs that it has newly caught, and the notebook gains their confessions and nothing more.
 - Every sure note is true, so the sure notes never rule out the thief.
 - Whatever the grid, the Ask panel and the lineup give as sure is true. If a sure note puts someone in a room, they give that as sure. That they leave out nothing else is only tested.
 - An accusation is judged proved exactly when the sure notes leave only that person, and wrong exactly when it isn't the thief.
+- Your notes leave several suspects exactly when naming the thief wouldn't be judged proved. That the lineup shows its warning just then is only tested.
 - In an ordinary case, unless you make a wrong challenge, the hour never runs out.
 - There's always a hint to give. Any step that it gives is still open to you: a fib that your notes contradict and you haven't caught, or a new question or search before time is up. It gives no step only if time is up, or naming the thief would win all four stars.
-- A hint passes over a question if a sure note already puts that relative in a room at that time. It comes back to one only if a star is still missing, you've searched every room, and no other question about the three times is left. The answer may still tell you nothing new.
+- A hint passes over a question if a sure note already puts that relative in a room at that time. It comes back to one only if a star is still missing, you've searched every room, and no other question about the three times is left. It's marked as one to ask anyway just when such a note exists. The answer may still tell you nothing new.
 - A hint suggests a question only once you've searched all along the crumbs, and never one outside the three times.
 - The hints stop only when naming the thief would win all four stars, unless you've wasted too much time. In an ordinary case, you can spend 6 minutes on wrong challenges, and ask whatever you like. In a tricky case, you can spend 4 in all, on wrong challenges and on questions outside the three times.
 - In a tricky case, a hint treats the thief's fib just like a shy relative's. If those two had changed places, and the fibs, the crumbs, the three times, your notes and your minutes were the same, you'd get the same hint. That it gives away nothing about a fib that you haven't heard is only tested.
@@ -69,7 +71,7 @@ A solver checks each random draft, and one that fails is thrown away. It's prove
 - If you ask every question about the three times, search every room and challenge each fib that your notes contradict, in any order, then you catch every fib, and your notes leave only the thief.
 
 ## What's only tested
-- **The words.** A separate reader turns them back into facts, and fails on a sentence that it doesn't know. It reads every note, clue and hint that could be worded, and each kind of answer for every person, room and time. In generated cases, it holds the interviews, searches, confessions, the thief's last speech and where the ending puts a shy relative against the real afternoon. Of a secret, a motive or what a shy relative was doing, it only checks that no other relative, room or time is named. On the page of rules, it reads which evidence can be trusted. It doesn't read the rest of that page, or the scenery.
-- **The screens.** Generated cases of both levels are played to the end by the keys, from what's on the screen alone, and trusting only what the page of rules promises. On the way, the grid, the notebook's lists, the Ask panel, the lineup and the ending's table are compared with the real afternoon, and with what she has read.
+- **The words.** A separate reader turns them back into facts, and fails on a sentence that it doesn't know. It reads every note, clue and hint that could be worded, and each kind of answer for every person, room and time. In generated cases, it holds the interviews, searches, confessions, what someone who has been caught says when asked again, the thief's last speech and where the ending puts a shy relative against the real afternoon. Of a secret, a motive or what a shy relative was doing, it only checks that no other relative, room or time is named. On the page of rules, it reads which evidence can be trusted. It doesn't read the rest of that page, or the scenery.
+- **The screens.** Generated cases of both levels are played to the end by the keys, from what's on the screen alone, and trusting only what the page of rules promises. On the way, the grid, the notebook's lists, the Ask panel, the lineup and the ending's table are compared with the real afternoon, and with what she has read. The lineup's warning is compared with the star that naming the thief would win, whoever is chosen. A fib has to leave the house's panel once it's caught.
 - **Shy relatives.** That there are one or two, that their stories and the thief's fall in the same ways, and that the screens treat them alike. For that, tricky cases are played beside a twin in which the thief and a shy relative have changed places, and every page has to match, colours and all, for as long as the notes do.
 - **The rest.** That a case is always found and needs its confessions, what each action costs, which step a hint picks and what it says is missing, the map, the stars, the keys and quitting. Generated cases are played thoroughly, carelessly and by the hints, against a separate, plain model of the rules. The hints are followed to all four stars, both from the start and from partway through.
