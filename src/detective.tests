@@ -696,9 +696,10 @@ fn Detective.would_prove_it(self) -> Bool {
 
 test "at each step, the lineup warns her exactly when naming the thief wouldn't prove it" (
   number: u32,
+  level: Level,
 ) {
   set_time_limit(120s)
-  var her = Detective.new(number, each(Level.all))
+  var her = Detective.new(number, level)
   loop {
     expect her.is_warned() == not her.would_prove_it()
     match her.hint() {

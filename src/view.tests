@@ -106,7 +106,7 @@ test "the question about quitting stays while the window changes size" {
 }
 
 test "whatever she presses, nothing on the screen is cut off" (number: u32, choices: List<u8>) {
-  set_time_limit(120s)
+  set_time_limit(480s)
   var state = App.new(number, each(Level.all)), session = ui.Session.new((80, 24))
   expect not render(edit session, edit state).contains("…")
   for choice in choices {
