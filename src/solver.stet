@@ -43,16 +43,12 @@ pub fn open_evidence(case: Mystery) -> Notebook {
   var notes = Notebook.new()
   for room in Room.all { notes.write([case.clue(room)]) }
   for person in Person.all {
-    // These two invariants spare the prover a long search.
+    // This spares the prover a long search.
     invariant every hers: Notebook {
       if has_open_evidence(case, hers) { hers.has_all(notes.entries) }
     }
 
     for time in 0..time_count {
-      invariant every hers: Notebook {
-        if has_open_evidence(case, hers) { hers.has_all(notes.entries) }
-      }
-
       if case.matters(time) { notes.write(case.answer(person, time)) }
     }
   }
