@@ -1,21 +1,19 @@
 // Plays generated cases by the keys, knowing only what's on the screen. She keeps her own list of
 // what she has read, and reasons from that by the plain rules in playthrough.tests.
 import random
-import extra/term_ui as ui
 import ./afternoon { Afternoon, Person, Time }
 import ./app { App }
+import ./game { Game }
 import ./hints { Hint, Lead }
 import ./house { Direction, Room }
 import ./mystery { Level }
 import ./notebook { Entry }
 import ./playthrough { back, clash, had_a_chance, placements }
 import ./reader
-import ./screens { Panel, columns, down, left, panels, right, up }
-import ./view
+import ./screens { Panel, Window, columns, down, left, panels, right, up }
 
 type Detective {
-  state: App,
-  session: ui.Session,
+  window: Window,
   screen: Text = "",
   promised: List<reader.Evidence> = [],    // She believes only what the page of rules says she can.
   times: List<Time> = [0, 1, 2, 3, 4, 5],  // What she asks about.
@@ -26,19 +24,14 @@ type Detective {
 }
 
 fn Detective.new(number: u32, level: Level = :ordinary) -> Detective {
-  var her = Detective { state: App.new(number, level), session: ui.Session.new((80, 24)) }
+  var her = Detective { window: Window.new(App.new(number, level)) }
   her.press("")
   her.promised = reader.promises(her.screen)
   her.press("\r")
   her
 }
 
-fn Detective.press(edit self, keys: Str) {
-  @session.send_keys(keys, uses_alt: false)
-  @screen = @session
-    .render((edit provider) => with ui.View = edit provider { view.show(edit @state) })
-    .text()
-}
+fn Detective.press(edit self, keys: Str) { @screen = @window.press(keys) }
 
 // The lowest panel holds the story, on every page that has one.
 fn Detective.story(self) -> Panel { panels(@screen).last() else panic("there's no panel") }
@@ -179,7 +172,9 @@ fn Detective.suspects(self) -> List<Person> {
 
 // She doesn't play by this. The checks below hold each mark on the screen against it, so that
 // what's shown as sure is true, and against her own list, so that nothing is added or left out.
-fn Detective.actual(self) -> Afternoon { @state.game.case.actual }
+fn Detective.actual(self) -> Afternoon { @game().case.actual }
+
+fn Detective.game(self) -> read Game { @window.game() }
 
 // Splits a row of a grid into its heading and its six squares.
 fn cells(line: Str) -> (Text, List<Text>) {
@@ -347,7 +342,7 @@ test "the screen never misleads a child who reads it, and she wins every star" (
   her.challenge_all()
   if is_eager { her.check_lists() }
   expect her.visited.size == 9 and her.screen.contains("Party in {minutes} minutes")
-  expect her.heard == her.state.game.notes.entries
+  expect her.heard == her.game().notes.entries
 
   actual = her.actual()
   for entry in her.heard {
@@ -466,7 +461,7 @@ test "in case 2, the hints go on to the last secret" {
 
 test "in case 50, they go on to both of the secrets that are missing" {
   var her = Detective.with_a_secret_missing(50)
-  (unlocked, secrets) = her.state.game.secret_tally()
+  (unlocked, secrets) = her.game().secret_tally()
   expect her.screen.contains("Party in 35 minutes") and secrets - unlocked == 2
 
   expect her.follow_hints().last() == :name_the_thief
@@ -580,7 +575,7 @@ test "in tricky case 1, the hints pass over everyone who was with Mum" {
   expect her.screen.contains("Party in 32 minutes")
   her.follow(:ask(:dad, 2))
   expect her.screen.contains("Party in 31 minutes")
-  expect her.heard == her.state.game.notes.entries
+  expect her.heard == her.game().notes.entries
   expect her.heard.has(Entry {
     source: :said(:dad),
     fact: :only([:mum, :dad, :gran, :uncle, :auntie], :bedroom, 2),
@@ -797,6 +792,6 @@ test "in case 2, the hint says why she should ask what she knows" {
 test "in tricky case 10, it says so with four suspects left" {
   var her = Detective.new(10, :tricky)
   her.follow_hints_to(11)
-  expect her.suspects().size == 4 and her.state.game.has_every_secret()
+  expect her.suspects().size == 4 and her.game().has_every_secret()
   expect her.thought() == ask_flo_anyway
 }

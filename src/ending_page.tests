@@ -1,7 +1,7 @@
 import extra/tui { Frame, Style }
 import ./mystery { Fib }
 import ./samples
-import ./screens { after, after_in, down, frame_of, left, right, up }
+import ./screens { Window, after, after_in, down, left, right, up }
 
 // She finds the cake, asks around, and follows the chain of fibs in her notebook.
 const gathered: Text = "s{down}3{down}s{right}3{up}{right}3{up}3{left}243"
@@ -54,8 +54,8 @@ fn style_of(frame: Frame, text: Str) -> Style {
 test "the ending tells what a shy relative was doing, and marks their fib as it does a secret's" {
   var case = Mystery { ..samples.case(), level: :tricky }
   case.fibs.push(Fib { person: :dad, time: 3, cover: :lounge, secret: none })
-  var state = App.for_case(7, case)
-  frame = frame_of(edit state, "\ra2\r")
+  var window = Window.new(App.for_case(7, case))
+  frame = window.frame_after("\ra2\r")
   expect frame.text().contains("Not this time")
   expect frame.text().contains("Shy Dad was in the Laundry at 3:30, counting his grey hairs.")
   expect style_of(frame, "Laundry*") == style_of(frame, "Bedroom*")

@@ -2,6 +2,7 @@
 import extra/term_ui as ui
 import extra/tui { Frame }
 import ./app { App }
+import ./game { Game }
 import ./samples
 import ./view
 
@@ -10,19 +11,31 @@ pub const down = "\x1b[B"
 pub const right = "\x1b[C"
 pub const left = "\x1b[D"
 
+// A game in a terminal's window.
+pub type Window { pub state: App, pub session: ui.Session }
+
+pub fn Window.new(take state: App, size: (Int, Int) = (80, 24)) -> Window {
+  Window { state, session: ui.Session.new(size) }
+}
+
+pub fn Window.game(self) -> read Game { @state.game }
+
+// Types these keys on the page that's open, and returns what she then sees, with its colors.
+pub fn Window.frame_after(edit self, keys: Str) -> Frame {
+  @session.send_keys(keys, uses_alt: false)
+  @session.render((edit provider) => with ui.View = edit provider { view.show(edit @state) })
+}
+
+pub fn Window.press(edit self, keys: Str) -> Text { @frame_after(keys).text() }
+
+pub fn Window.text(edit self) -> Text { @press("") }
+
 // Returns the text on the screen after these keys are typed in the sample case, from its kitchen.
 pub fn after(keys: Str) -> Text { after_in(App.for_case(7, samples.case()), keys) }
 
 pub fn after_in(take start: App, keys: Str) -> Text {
-  var state = start
-  frame_of(edit state, "\r{keys}").text()
-}
-
-// Returns what she sees, with its colors, after these keys are typed on the page that's open.
-pub fn frame_of(edit state: App, keys: Str = "") -> Frame {
-  var session = ui.Session.new((80, 24))
-  session.send_keys(keys, uses_alt: false)
-  session.render((edit provider) => with ui.View = edit provider { view.show(edit state) })
+  var window = Window.new(start)
+  window.press("\r{keys}")
 }
 
 pub data Panel { title: Text, lines: List<Text> }

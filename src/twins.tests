@@ -7,7 +7,7 @@ import ./generate
 import ./house { Direction }
 import ./mystery { Fib, Mystery }
 import ./playthrough { clash }
-import ./screens { frame_of }
+import ./screens { Window }
 import ./solver
 
 // Returns none unless someone is shy about the time of the theft.
@@ -24,10 +24,10 @@ fn twin_of(case: Mystery) -> Mystery? {
   twin
 }
 
-type Twins { one: App, other: App }
+type Twins { one: Window, other: Window }
 
 fn Twins.expect_same_screen(edit self, keys: Str) {
-  expect frame_of(edit @one, keys).runs() == frame_of(edit @other, keys).runs()
+  expect @one.frame_after(keys).runs() == @other.frame_after(keys).runs()
 }
 
 // Goes by the hint, the notebook, the lineup and the rules, and comes back to the house.
@@ -38,8 +38,8 @@ fn Twins.look_everywhere(edit self, edit rng: Rng) {
 // Presses a key in the house, unless it would give her different notes in the two cases.
 fn Twins.try_key(edit self, key: Str) {
   var next = copy self
-  (one, other) = (frame_of(edit next.one, key), frame_of(edit next.other, key))
-  if next.one.game.notes.entries != next.other.game.notes.entries { return }
+  (one, other) = (next.one.frame_after(key), next.other.frame_after(key))
+  if next.one.game().notes.entries != next.other.game().notes.entries { return }
   expect one.runs() == other.runs()
   self = next
 }
@@ -54,14 +54,14 @@ fn challenge(edit state: App, fib: Fib) {
 // Goes back to someone who has been caught, on a copy of both games.
 fn Twins.ask_again(self, fib: Fib) {
   var next = copy self, rng = random.new(1)
-  while next.one.game.case.relative_in(next.one.game.room) != fib.person {
+  while next.one.game().case.relative_in(next.one.game().room) != fib.person {
     direction = Direction.all[rng.below(4)]
-    next.one.walk(direction)
-    next.other.walk(direction)
+    next.one.state.walk(direction)
+    next.other.state.walk(direction)
   }
 
   next.expect_same_screen("{fib.time + 1}")
-  expect next.one.passage[1].contains("You caught me!")
+  expect next.one.state.passage[1].contains("You caught me!")
 }
 
 // Returns who has said that they'd rather not say.
@@ -70,20 +70,20 @@ fn Twins.play(edit self, edit rng: Rng) -> List<Person> {
   @expect_same_screen("\r")
   for _ in 0..60 {
     direction = Direction.all[rng.below(4)]
-    @one.walk(direction)
-    @other.walk(direction)
-    before = @one.game.minutes_left
+    @one.state.walk(direction)
+    @other.state.walk(direction)
+    before = @one.game().minutes_left
     @try_key("s")
     for time in 0..6 {
-      if @one.game.case.matters(time) or rng.chance(0.3) { @try_key("{time + 1}") }
+      if @one.game().case.matters(time) or rng.chance(0.3) { @try_key("{time + 1}") }
     }
 
-    if @one.game.minutes_left == before { continue }
+    if @one.game().minutes_left == before { continue }
     @look_everywhere(edit rng)
     if rng.chance(0.5) { continue }
-    while rng.choice(solver.exposed_fibs(@one.game.case, @one.game.notes)) is some(fib) {
-      challenge(edit @one, fib)
-      challenge(edit @other, fib)
+    while rng.choice(solver.exposed_fibs(@one.game().case, @one.game().notes)) is some(fib) {
+      challenge(edit @one.state, fib)
+      challenge(edit @other.state, fib)
       for keys in ["", "\r"] { @expect_same_screen(keys) }
       @ask_again(fib)
       @look_everywhere(edit rng)
@@ -100,7 +100,11 @@ test "until she accuses someone, only her notes tell the thief from a shy relati
   for number in 0..40 {
     case = generate.case_numbered(u32(number), :tricky)
     twin = twin_of(case) else continue
-    var twins = Twins { one: App.for_case(7, case), other: App.for_case(7, twin) }
+    var twins = Twins {
+      one: Window.new(App.for_case(7, case)),
+      other: Window.new(App.for_case(7, twin)),
+    }
+
     if twins.play(edit rng).has(case.actual.thief) { thieves_caught += 1 }
   }
 

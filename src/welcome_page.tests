@@ -1,4 +1,4 @@
-import ./screens { after, frame_of, right }
+import ./screens { Window, after, right }
 
 test "the rules let her believe Gran, who owns up to having been alone" {
   expect after("{right}3{right}3n12\r").contains("I was alone in the Bedroom")
@@ -6,21 +6,21 @@ test "the rules let her believe Gran, who owns up to having been alone" {
 }
 
 test "t switches to the other level's case, until she has a note" {
-  var state = App.new(12, :tricky)
-  (first, case) = (frame_of(edit state).text(), copy state.game.case)
+  var window = Window.new(App.new(12, :tricky))
+  (first, case) = (window.text(), copy window.game().case)
   expect first.contains("Tricky case 12") and first.contains("Party in 40 minutes")
   expect first.contains(" t ordinary case")
 
-  other = frame_of(edit state, "t").text()
+  other = window.press("t")
   expect other.contains("Case 12") and other.contains("Party in 60 minutes")
-  expect other.contains(" t tricky case") and state.game.case == App.new(12).game.case
-  expect frame_of(edit state, "t").text() == first and state.game.case == case
+  expect other.contains(" t tricky case") and window.game().case == App.new(12).game.case
+  expect window.press("t") == first and window.game().case == case
 
-  expect frame_of(edit state, "\rs").text().contains("Party in 38 minutes")
-  rules_again = frame_of(edit state, "?").text()
-  expect not rules_again.contains(" t ") and frame_of(edit state, "t").text() == rules_again
+  expect window.press("\rs").contains("Party in 38 minutes")
+  rules_again = window.press("?")
+  expect not rules_again.contains(" t ") and window.press("t") == rules_again
   expect rules_again.contains("Tricky case 12") and rules_again.contains("Party in 38 minutes")
-  expect state.game.case == case and state.game.notes.entries.size == 1
+  expect window.game().case == case and window.game().notes.entries.size == 1
 }
 
 test "she can still switch after a walk, but only from the page of rules" {
@@ -29,8 +29,8 @@ test "she can still switch after a walk, but only from the page of rules" {
 }
 
 test "a tricky case's page of rules says what's different, and leaves nothing out" {
-  var state = App.new(12, :tricky)
-  screen = frame_of(edit state).text()
+  var window = Window.new(App.new(12, :tricky))
+  screen = window.text()
   prose = screen.lines()[1..6].map(line => line[min(19, line.size)..]).join(" ")
   expect prose.contains("It's twenty past five. Grandpa's party starts in 40 minutes")
   expect prose.contains("40 minutes are too few to ask everything.")
@@ -39,14 +39,14 @@ test "a tricky case's page of rules says what's different, and leaves nothing ou
   expect not screen.contains("hour") and not screen.contains("…")
 
   // Below the opening, it has all that an ordinary case's page does.
-  ordinary = frame_of(edit state, "t").text()
+  ordinary = window.press("t")
   expect ordinary.lines()[7..23].all(line => screen.lines().has(line))
   expect not ordinary.contains("shy") and not ordinary.contains("40")
 }
 
 test "both pages of rules say what counts as proof" {
-  var state = App.new(12, each(Level.all))
-  screen = frame_of(edit state).text()
+  var window = Window.new(App.new(12, each(Level.all)))
+  screen = window.text()
   expect screen.contains("Only what your notes say is proof, not the doors or how someone behaves.")
 
   // The page is full, so its last line has to be there too.
