@@ -1,23 +1,13 @@
 import random
 import ./house { Room }
-import ./playthrough { clash, three_times }
+import ./moves
+import ./playthrough { three_times }
 import ./reader
 
-fn App.stroll_to(edit self, room: Room) {
-  var rng = random.new(1)
-  while @game.room != room { @walk(Direction.all[rng.below(4)]) }
-}
-
 fn App.ask_about(edit self, fib: Fib) -> List<Text> {
-  @stroll_to(@game.case.waiting_in[Int(fib.person)])
+  moves.go_to_fibber(edit self, fib)
   @ask(fib.time)
   @passage
-}
-
-fn App.challenge_with(edit self, a: Entry, b: Entry) {
-  @place.pick(a)
-  @place.pick(b)
-  @challenge()
 }
 
 test "a fib is repeated until she catches it, and from then on she's told only the truth" (
@@ -29,22 +19,21 @@ test "a fib is repeated until she catches it, and from then on she's told only t
   var state = App.new(number, each(Level.all)), rng = random.new(seed), caught = List<Fib>()
   case = copy state.game.case
   for room in Room.all {
-    state.stroll_to(room)
+    moves.stroll_to(edit state, room)
     state.search()
     for time in three_times(case) { state.ask(time) }
   }
 
   first_told = case.fibs.map(fib => state.ask_about(fib))
   while is_time_up and state.game.minutes_left > 0 {
-    state.challenge_with(case.clue(:kitchen), case.clue(:hall))
+    moves.challenge(edit state, case.clue(:kitchen), case.clue(:hall))
   }
 
   while rng.choice(solver.exposed_fibs(case, state.game.notes)) is some(next) {
     // What she last heard stays on the page, unless it's the fib that she catches.
     latest = case.fibs[rng.below(case.fibs.size)]
     shown = state.ask_about(latest)
-    against = state.game.notes.entries.filter(entry => clash(entry.fact, next.entry().fact))
-    state.challenge_with(next.entry(), against[0])
+    moves.catch_fib(edit state, next)
     caught.push(next)
     expect (state.passage == shown) == (latest != next)
 

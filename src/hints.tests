@@ -3,14 +3,13 @@ import random
 import sha256
 import ./facts { can_both_be_true }
 import ./generate
-import ./house { Direction }
+import ./moves
 import ./mystery { Fib, Level, Mystery }
 import ./playthrough
 import ./samples
 
-fn stroll_to(edit current: Game, room: Room) {
-  var rng = random.new(1)
-  while current.room != room { _ = current.walk(Direction.all[rng.below(4)]) }
+fn walk_to(edit current: Game, room: Room) {
+  for direction in moves.way_to(current, room) { _ = current.walk(direction) }
 }
 
 fn challenge_square(edit current: Game, room: Room, time: Time) {
@@ -24,11 +23,11 @@ fn challenge_square(edit current: Game, room: Room, time: Time) {
 fn follow(edit current: Game, lead: Lead) {
   match lead {
     :follow_crumbs(room) | :search(room) => {
-      stroll_to(edit current, room)
+      walk_to(edit current, room)
       _ = current.search()
     }
     :ask(person, time) | :ask_anyway(person, time) => {
-      stroll_to(edit current, current.case.waiting_in[Int(person)])
+      walk_to(edit current, current.case.waiting_in[Int(person)])
       _ = current.ask(time)
     }
   }

@@ -5,8 +5,8 @@ import ./afternoon { Afternoon, Person }
 import ./app { App }
 import ./generate
 import ./house { Direction }
+import ./moves
 import ./mystery { Fib, Mystery }
-import ./playthrough { clash }
 import ./screens { Window }
 import ./solver
 
@@ -44,22 +44,11 @@ fn Twins.try_key(edit self, key: Str) {
   self = next
 }
 
-fn challenge(edit state: App, fib: Fib) {
-  against = state.game.notes.entries.filter(entry => clash(entry.fact, fib.entry().fact))
-  state.place.pick(fib.entry())
-  state.place.pick(against[0])
-  state.challenge()
-}
-
 // Goes back to someone who has been caught, on a copy of both games.
 fn Twins.ask_again(self, fib: Fib) {
-  var next = copy self, rng = random.new(1)
-  while next.one.game().case.relative_in(next.one.game().room) != fib.person {
-    direction = Direction.all[rng.below(4)]
-    next.one.state.walk(direction)
-    next.other.state.walk(direction)
-  }
-
+  var next = copy self
+  moves.go_to_fibber(edit next.one.state, fib)
+  moves.go_to_fibber(edit next.other.state, fib)
   next.expect_same_screen("{fib.time + 1}")
   expect next.one.state.passage[1].contains("You caught me!")
 }
@@ -82,8 +71,8 @@ fn Twins.play(edit self, edit rng: Rng) -> List<Person> {
     @look_everywhere(edit rng)
     if rng.chance(0.5) { continue }
     while rng.choice(solver.exposed_fibs(@one.game().case, @one.game().notes)) is some(fib) {
-      challenge(edit @one.state, fib)
-      challenge(edit @other.state, fib)
+      moves.catch_fib(edit @one.state, fib)
+      moves.catch_fib(edit @other.state, fib)
       for keys in ["", "\r"] { @expect_same_screen(keys) }
       @ask_again(fib)
       @look_everywhere(edit rng)

@@ -1,7 +1,7 @@
 import random
 import ./afternoon { Person }
-import ./facts { can_both_be_true }
 import ./house { Direction, Room }
+import ./moves
 import ./mystery { Level, Motive, Mystery }
 import ./samples
 import ./screens { Window, after, left, panels, right, up }
@@ -163,10 +163,8 @@ test "whatever is on the screen, q quits or asks, and keeping going loses nothin
 
 fn gather_everything(edit window: Window) {
   window.state.page = :house
-  var rng = random.new(1)
-  while not Room.all.all(room => window.game().has_searched(room)) {
-    window.state.walk(Direction.all[rng.below(4)])
-    if window.game().has_searched(window.game().room) { continue }
+  for room in Room.all {
+    moves.stroll_to(edit window.state, room)
     for time in 0..6 {
       if window.game().case.allows_for(time) { window.state.ask(time) }
     }
@@ -177,11 +175,7 @@ fn gather_everything(edit window: Window) {
   }
 
   while solver.exposed_fibs(window.game().case, window.game().notes).first() is some(fib) {
-    against = window.game().notes.entries
-      .filter(entry => not can_both_be_true(entry.fact, fib.entry().fact))
-    window.state.place.pick(fib.entry())
-    window.state.place.pick(against[0])
-    window.state.challenge()
+    moves.catch_fib(edit window.state, fib)
     expect window.uncut_text().contains("{fib.person.title} turns pink")
     window.state.notice = none
   }
