@@ -1,3 +1,6 @@
+import codec
+import sha256
+import ./afternoon { all_times }
 import ./notebook { Entry }
 import ./playthrough { clash, had_a_chance, placements }
 
@@ -29,14 +32,6 @@ test "anyone can be the thief, at several times" {
 test "no two fibbers name the same room at the same time" (number: u32) {
   fibs = case_numbered(number, each(Level.all)).fibs
   expect Set.of(fibs.map(fib => (fib.cover, fib.time))).size == fibs.size
-}
-
-// A friend's copy may be newer than hers, so a change to the drafts shouldn't pass unnoticed.
-test "case 12 stays the same" {
-  case = case_numbered(12)
-  expect (case.actual.thief, case.actual.taken_at, case.motive) == (:dad, 4, :sunshine)
-  expect case.trail == [:kitchen, :laundry, :hall, :lounge]
-  expect case.waiting_in == [:garden, :hall, :lounge, :bedroom, :laundry, :study]
 }
 
 test "until someone confesses, there are three suspects and the thief's story holds" (number: u32) {
@@ -76,13 +71,6 @@ test "a tricky case is always the same, and has its own house and afternoon" (nu
   (tricky, ordinary) = (case_numbered(number, :tricky), case_numbered(number))
   expect tricky.level == :tricky and tricky == case_numbered(number, :tricky)
   expect tricky.plan != ordinary.plan and tricky.actual != ordinary.actual
-}
-
-test "tricky case 12 stays the same" {
-  case = case_numbered(12, :tricky)
-  expect (case.actual.thief, case.actual.taken_at, case.motive) == (:gran, 3, :nibble)
-  expect case.trail == [:kitchen, :playroom, :bedroom, :study]
-  expect case.fibs.map(fib => fib.person) == [:gran, :uncle, :auntie, :mum, :gran]
 }
 
 test "a tricky case has one or two shy relatives, besides three or four secrets" (number: u32) {
@@ -138,4 +126,35 @@ test "in tricky cases 0 to 199, the thief's story and a shy one fall in the same
       expect (cases.get((Text(who), Text(what)))?.size else 0) >= 40
     }
   }
+}
+
+// Has every clue, every answer that there's time for, and every confession.
+fn fullest_notebook(case: Mystery) -> Notebook {
+  var notes = Notebook.new()
+  notes.write(Room.all.map(room => case.clue(room)))
+  for person in Person.all {
+    for time in all_times.filter(time => case.allows_for(time)) {
+      notes.write(case.answer(person, time))
+    }
+  }
+
+  while solver.exposed_fibs(case, notes).first() is some(fib) { case.own_up(fib, edit notes) }
+  notes
+}
+
+// A friend's copy may be older than hers, so a change to the drafts shouldn't pass unnoticed.
+test "cases 0 to 49 keep their houses, afternoons and evidence" {
+  set_time_limit(120s)
+  (level, expected) = each(
+    (Level.ordinary, "53c16cd0efbe44ead38b60dd438fc8959d3425916b46ee22731c3c1d799128d9"),
+    (Level.tricky, "f98ae463ce6dfa4f7c2fbd6dc3282f9a089f37828100bd772d51dfb14d27f90e"),
+  )
+  var digest = sha256.Sha256.new()
+  for number in 0..50 {
+    case = case_numbered(u32(number), level)
+    digest.add("{case.plan} {case.actual} {case.motive} {case.trail} {case.waiting_in} {case.fibs}")
+    digest.add("{fullest_notebook(case).entries}")
+  }
+
+  expect codec.hex(digest.digest()) == expected
 }

@@ -216,37 +216,7 @@ test "with no time left, all that she can do is guess" {
   expect next_step(current) == :guess
 }
 
-// Has every clue, every answer that there's time for, and every confession.
-fn fullest_notebook(case: Mystery) -> Notebook {
-  var notes = Notebook.new()
-  notes.write(Room.all.map(room => case.clue(room)))
-  for person in Person.all {
-    for time in every_time.filter(time => case.allows_for(time)) {
-      notes.write(case.answer(person, time))
-    }
-  }
-
-  while solver.exposed_fibs(case, notes).first() is some(fib) { case.own_up(fib, edit notes) }
-  notes
-}
-
 // A friend's copy may be older than hers.
-test "cases 0 to 49 keep their houses, afternoons and evidence" {
-  set_time_limit(120s)
-  (level, expected) = each(
-    (Level.ordinary, "53c16cd0efbe44ead38b60dd438fc8959d3425916b46ee22731c3c1d799128d9"),
-    (Level.tricky, "f98ae463ce6dfa4f7c2fbd6dc3282f9a089f37828100bd772d51dfb14d27f90e"),
-  )
-  var digest = sha256.Sha256.new()
-  for number in 0..50 {
-    case = generate.case_numbered(u32(number), level)
-    digest.add("{case.plan} {case.actual} {case.motive} {case.trail} {case.waiting_in} {case.fibs}")
-    digest.add("{fullest_notebook(case).entries}")
-  }
-
-  expect codec.hex(digest.digest()) == expected
-}
-
 test "ordinary cases 0 to 49 keep their hints" {
   set_time_limit(120s)
   var digest = sha256.Sha256.new()
