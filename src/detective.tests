@@ -409,12 +409,12 @@ fn Detective.follow(edit self, lead: Lead) {
 
 // Does what each hint says, until one only says to name someone or she wants to stop. Returns all
 // that she was given.
-fn Detective.follow_hints_until(edit self, stops_at: fn(Hint) -> Bool) -> List<Hint> {
+fn Detective.follow_hints_until(edit self, stops_at: fn(Detective, Hint) -> Bool) -> List<Hint> {
   var given = List<Hint>()
   loop {
     hint = @hint()
     given.push(hint)
-    if stops_at(hint) { return given }
+    if stops_at(self, hint) { return given }
     match hint {
       :compare(room, time) => @compare(room, time)
       :investigate(lead) | :keep_looking(_, lead) => @follow(lead)
@@ -423,7 +423,7 @@ fn Detective.follow_hints_until(edit self, stops_at: fn(Hint) -> Bool) -> List<H
   }
 }
 
-fn Detective.follow_hints(edit self) -> List<Hint> { @follow_hints_until(_ => false) }
+fn Detective.follow_hints(edit self) -> List<Hint> { @follow_hints_until((_, _) => false) }
 
 // Lists the questions that these hints suggest, however they're worded.
 fn questions_in(given: [Hint]) -> List<(Person, Time)> {
@@ -446,7 +446,7 @@ fn Detective.accuse(edit self, person: Person) -> List<Text> {
 // She has done what the hints say, until they first say that she could name the thief.
 fn Detective.with_a_secret_missing(number: u32) -> Detective {
   var her = Detective.new(number)
-  given = her.follow_hints_until(hint => hint is :keep_looking(_, _))
+  given = her.follow_hints_until((_, hint) => hint is :keep_looking(_, _))
   expect given.last() is some(:keep_looking(:secret, :ask(_, _) | :search(_)))
   her
 }
@@ -608,7 +608,7 @@ test "in case 10, no hint asks about Dad" {
 
 test "in tricky case 43, the hints pass over questions after she could name the thief too" {
   var her = Detective.new(43, :tricky)
-  _ = her.follow_hints_until(hint => hint is :keep_looking(_, :ask(_, _)))
+  _ = her.follow_hints_until((_, hint) => hint is :keep_looking(_, :ask(_, _)))
   expect her.screen.contains("Party in 10 minutes")
   expect her.thought()
     == "You could name the thief now, but a secret is still missing. Where was Gran at 3:30? You haven't asked yet."
@@ -645,23 +645,25 @@ test "in tricky case 0, a shy fib counts for nothing, and naming its teller is w
   expect her.screen.contains("Tricky case 1 ") and her.screen.contains("Party in 40 minutes")
 }
 
-// Looks at the lineup with nobody chosen and then with each relative, and backs out.
-fn Detective.is_warned(edit self) -> Bool {
-  @press("a")
-  is_warned = @screen.lines().has(hunch_warning)
+// Looks at the lineup with nobody chosen and then with each relative, on a copy of the game.
+fn Detective.is_warned(self) -> Bool {
+  var her = copy self
+  her.press("a")
+  is_warned = her.screen.lines().has(hunch_warning)
   for person in Person.all {
-    @press("{Int(person) + 1}")
-    expect @screen.contains("Was it {person.title}?")
-    expect @screen.lines().has(hunch_warning) == is_warned
+    her.press("{Int(person) + 1}")
+    expect her.screen.contains("Was it {person.title}?")
+    expect her.screen.lines().has(hunch_warning) == is_warned
   }
 
-  @press("a")
+  her.press("a")
+  expect her.screen == @screen
   is_warned
 }
 
 test "in case 0, the lineup still warns her when Uncle Ted would rather not say" {
   var her = Detective.new(0)
-  _ = her.follow_hints_until(hint => hint == :compare(:study, 2))
+  _ = her.follow_hints_until((_, hint) => hint == :compare(:study, 2))
   her.compare(:study, 2)
   expect her.would_not_say == [:uncle] and her.screen.contains("Party in 48 minutes")
   expect her.is_warned()
@@ -672,7 +674,7 @@ test "in case 0, the lineup still warns her when Uncle Ted would rather not say"
 
 test "in case 15, the lineup warns her when only the doors clear Dad" {
   var her = Detective.new(15)
-  _ = her.follow_hints_until(hint => hint == :investigate(:ask(:dad, 4)))
+  _ = her.follow_hints_until((_, hint) => hint == :investigate(:ask(:dad, 4)))
   her.follow(:ask(:dad, 4))
   expect her.screen.contains("Party in 44 minutes") and her.is_warned()
 
@@ -695,14 +697,10 @@ test "at each step, the lineup warns her exactly when naming the thief wouldn't 
 ) {
   set_time_limit(120s)
   var her = Detective.new(number, level)
-  loop {
-    expect her.is_warned() == not her.would_prove_it()
-    match her.hint() {
-      :compare(room, time) => her.compare(room, time)
-      :investigate(lead) | :keep_looking(_, lead) => her.follow(lead)
-      :name_the_thief | :guess => break
-    }
-  }
+  _ = her.follow_hints_until((she, _) => {
+    expect she.is_warned() == not she.would_prove_it()
+    false
+  })
 }
 
 // Returns all that they say.
@@ -769,14 +767,10 @@ const ask_flo_anyway = "Your notes show where Auntie Flo was at 3:30, but ask an
 
 // She does what the hints say, until one that takes time comes with so many minutes left.
 fn Detective.follow_hints_to(edit self, minutes: Int) {
-  loop {
-    match @hint() {
-      :compare(room, time) => @compare(room, time)
-      _ if @screen.contains("Party in {minutes} minutes") => return
-      :investigate(lead) | :keep_looking(_, lead) => @follow(lead)
-      :name_the_thief | :guess => panic("the hints ended too soon")
-    }
-  }
+  given = @follow_hints_until(
+    (her, hint) => hint is not :compare(_, _) and her.screen.contains("Party in {minutes} minutes")
+  )
+  expect given.last() is some(:investigate(_) | :keep_looking(_, _))
 }
 
 test "in case 2, the hint says why she should ask what she knows" {

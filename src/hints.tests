@@ -52,22 +52,41 @@ fn play_unaided(edit current: Game, times: [Time], left_out: Size, seed: Int) {
   }
 }
 
-// Returns the hints that she was given.
-fn check_hints_from(take start: Game) -> List<Hint> {
-  var current = start, given = List<Hint>()
+// Does what each hint says, until one only says to name someone or she wants to stop. Returns all
+// that she was given.
+fn follow_hints_until(edit current: Game, stops_at: fn(Game, Hint) -> Bool) -> List<Hint> {
+  var given = List<Hint>()
   loop {
-    playthrough.check_hint(current)
-    before = copy current.notes
     hint = next_step(current)
     given.push(hint)
+    if stops_at(current, hint) { return given }
+    before = copy current.notes
     match hint {
       :compare(room, time) => challenge_square(edit current, room, time)
       :investigate(lead) | :keep_looking(_, lead) => follow(edit current, lead)
-      :name_the_thief | :guess => break
+      :name_the_thief | :guess => return given
     }
 
     expect current.notes != before
   }
+}
+
+// She does what the hints say, until one asks what her notes already answer.
+fn follow_until_answered(edit current: Game) -> Lead? {
+  given = follow_hints_until(edit current, (now, hint) => {
+    (hint is :investigate(lead) | :keep_looking(_, lead)) and playthrough.is_answered(now, lead)
+  })
+
+  if given.last() is some(:investigate(lead) | :keep_looking(_, lead)) { lead } else { none }
+}
+
+// Returns the hints that she was given.
+fn check_hints_from(take start: Game) -> List<Hint> {
+  var current = start
+  given = follow_hints_until(edit current, (now, _) => {
+    playthrough.check_hint(now)
+    false
+  })
 
   expect current.verdict(current.case.actual.thief) == :proved
   expect current.has_found_cake() and (current.minutes_left > 0 or current.case.level == :tricky)
@@ -163,20 +182,6 @@ test "a note about another time, or about where someone wasn't, doesn't answer a
   expect current.notes.entries.any(entry => entry.fact == :only([], :garage, 1))
   expect current.notes.sure_room(:mum, 2) == :hall
   expect next_step(current) == :investigate(:ask(:mum, 1))
-}
-
-// She does what the hints say, until one asks what her notes already answer.
-fn follow_until_answered(edit current: Game) -> Lead? {
-  loop {
-    match next_step(current) {
-      :compare(room, time) => challenge_square(edit current, room, time)
-      :investigate(lead) | :keep_looking(_, lead) => {
-        if playthrough.is_answered(current, lead) { return lead }
-        follow(edit current, lead)
-      }
-      :name_the_thief | :guess => return none
-    }
-  }
 }
 
 test "in cases 0 to 199, a hint asks what she knows only when nothing else can win a star" {
