@@ -1,6 +1,7 @@
 // The hints go on until naming the thief would win all four stars, or time is up.
 import ../afternoon { Person }
 import ../house { Room }
+import ./checks
 import ./detective { Detective }
 
 // She has done what the hints say, until they first say that she could name the thief.
@@ -72,7 +73,7 @@ test "in case 0, the hints go on to the cake if it's all that's missing" {
   }
 
   for room in Room.all.filter(room => room != :garage) { her.follow(:search(room)) }
-  her.challenge_all()
+  checks.challenge_all(edit her)
   expect her.screen.contains("Party in 8 minutes") and her.screen.contains("still missing")
 
   expect her.follow_hints() == [:keep_looking(:cake, :follow_crumbs(:garage)), :name_the_thief]

@@ -1,7 +1,8 @@
 // The lineup warns her exactly when naming the thief wouldn't win "Proved it".
 import ../afternoon { Person }
 import ../mystery { Level }
-import ./detective { Detective, hunch_warning }
+import ./checks { hunch_warning }
+import ./detective { Detective }
 
 // Looks at the lineup with nobody chosen and then with each relative, on a copy of the game.
 fn Detective.is_warned(self) -> Bool {

@@ -2,6 +2,7 @@
 import ../afternoon { Person }
 import ../reader
 import ../screens { Panel, panels }
+import ./checks
 import ./detective { Detective }
 
 // The panel with the counts of secrets and notes.
@@ -22,8 +23,8 @@ test "in tricky case 0, all 36 questions leave time for only two searches" {
   her.press("s")
   expect her.story().passage()[0].contains("no time for that, because the party is starting")
 
-  her.check_lists()
-  her.challenge_all()
+  checks.lists(edit her)
+  checks.challenge_all(edit her)
   expect not her.taken_back.is_empty()
   her.press("a{Int(her.actual().thief) + 1}\r")
   expect her.screen.contains("★ Named the thief")
@@ -32,14 +33,14 @@ test "in tricky case 0, all 36 questions leave time for only two searches" {
 test "in tricky case 0, a shy fib counts for nothing, and naming its teller is wrong" {
   var her = Detective.new(0, :tricky)
   her.learn_the_times()
-  her.tour(false)
+  checks.tour(edit her, false)
   while her.next_clash() is some((a, b)) {
     (counts, silent) = (her.counts(), her.would_not_say.size)
     her.catch_fib(a, b)
     expect (her.counts() == counts) == (her.would_not_say.size > silent)
   }
 
-  her.check_lists()
+  checks.lists(edit her)
   shy = her.would_not_say.filter(person => person != her.actual().thief)
   her.press("a{Int(shy[0]) + 1}\r")
   expect her.story().title == "Not this time"

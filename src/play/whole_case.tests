@@ -1,6 +1,7 @@
 // What's on the screen is true, and is all that she needs to solve a case.
 import ../mystery { Level }
 import ../reader
+import ./checks
 import ./detective { Detective }
 
 test "the screen never misleads a child who reads it, and she wins every star" (
@@ -11,11 +12,11 @@ test "the screen never misleads a child who reads it, and she wins every star" (
   (level, minutes) = each((Level.ordinary, 6), (Level.tricky, 4))
   var her = Detective.new(number, level)
   if level == :tricky { her.learn_the_times() }
-  her.tour(is_eager)
-  if not is_eager { her.check_lists() }
-  her.challenge_all()
-  if is_eager { her.check_lists() }
-  expect her.visited.size == 9 and her.screen.contains("Party in {minutes} minutes")
+  checks.tour(edit her, is_eager)
+  if not is_eager { checks.lists(edit her) }
+  checks.challenge_all(edit her)
+  if is_eager { checks.lists(edit her) }
+  expect her.screen.contains("Party in {minutes} minutes")
   expect her.heard == her.game().notes.entries
 
   actual = her.actual()
@@ -31,5 +32,5 @@ test "the screen never misleads a child who reads it, and she wins every star" (
   expect her.story().title == "Case closed!" and her.screen.count("★") == 4
   (thief, taken_at, _) = reader.last_speech(her.story().passage()[1])
   expect (thief, taken_at) == (actual.thief, actual.taken_at)
-  her.check_what_really_happened()
+  checks.what_really_happened(her)
 }
