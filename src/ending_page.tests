@@ -1,5 +1,5 @@
 import extra/tui { Frame, Style }
-import ./mystery { Fib }
+import ./mystery { Fib, Level }
 import ./samples
 import ./screens { Window, after, after_in, down, left, right, up }
 
@@ -64,4 +64,11 @@ test "the ending tells what a shy relative was doing, and marks their fib as it 
 
 test "the next case keeps the level" {
   expect after_in(App.new(7, :tricky), "sa1\rp\r") == after_in(App.new(8, :tricky), "")
+}
+
+test "after the last number comes case 0" {
+  (level, heading, minutes) =
+    each((Level.ordinary, "Case 0 ", 60), (Level.tricky, "Tricky case 0 ", 40))
+  screen = after_in(App.new(4294967295, level), "a{each(1..=6)}\rp")
+  expect screen.lines()[0].contains(heading) and screen.contains("Party in {minutes} minutes")
 }

@@ -1,4 +1,4 @@
-import ./screens { after, down, left, right, up }
+import ./screens { Window, after, down, left, right, up }
 
 // She asks Mum and Gran about 3:00, and opens the notebook.
 const opened: Text = "s{right}3{right}3n"
@@ -44,4 +44,19 @@ test "picking a note again puts it back, and a third replaces the first" {
 
 test "she can open the lineup from the notebook" {
   expect after(opened).contains("a accuse") and after("{opened}a") == after("{opened}na")
+}
+
+test "Escape leads to the house, and keeps the note that she picked but not whom she chose" {
+  var window = Window.new(App.new(0))
+  escape = "\x1b"
+
+  // She searches the Hall, and asks Mum about 3:00.
+  in_house = window.press("\r{right}s{left}{up}{up}3")
+  picked = window.press("n1")
+  expect picked.contains(" * Nobody was in the Hall at 3:00.")
+  expect window.press(escape) == in_house and window.press("n") == picked
+
+  nobody_chosen = window.press("a")
+  expect not nobody_chosen.contains("Was it") and window.press("2").contains("Was it Dad?")
+  expect window.press(escape) == in_house and window.press("a") == nobody_chosen
 }

@@ -62,6 +62,13 @@ test "the game waits while the window is too small" {
   expect window.text().contains("Party in 60 minutes")
 }
 
+test "a larger window has the same page in its middle" {
+  var usual = Window.new(App.new(0)), larger = Window.new(App.new(0), (100, 30))
+  page = usual.press("\r").lines().map(line => if line == "" { "" } else { " ".repeat(10) + line })
+  expect page.size == 24
+  expect larger.press("\r").trim_end() == "\n\n\n{page.join("\n")}"
+}
+
 // She types `before` in a window of the right size, and then it shrinks.
 fn shrunk_after(before: Str, size: (Int, Int)) -> Window {
   var window = Window.new(App.new(1))

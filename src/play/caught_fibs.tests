@@ -25,6 +25,24 @@ test "in case 0, Mum repeats her fib only until it's caught" {
   expect her.screen.contains("Party in 57 minutes") and her.screen.contains("Notes    3")
 }
 
+test "in case 0, the room's description takes the place of a fib that's caught" {
+  var her = Detective.new(0)
+  her.follow_all([:search(:hall), :ask(:mum, 2)])
+  her.compare(:hall, 2)
+  expect her.story().passage() == [
+    "You pick your way across a dangerous field of building bricks.",
+    "Mum is here, counting candles.",
+  ]
+}
+
+test "in case 0, a later answer stays on the page when a fib is caught" {
+  var her = Detective.new(0)
+  her.follow_all([:search(:hall), :ask(:mum, 2), :ask(:mum, 0)])
+  her.compare(:hall, 2)
+  expect her.story().passage()[1]
+    == `Mum: "Quickly, then, sweetheart. At 2:00 I was in the Study, all by myself."`
+}
+
 test "in tricky case 1, the thief and shy Ben own up alike, and Ben repeats his secret" {
   var her = Detective.new(1, :tricky)
   _ = her.follow_hints()

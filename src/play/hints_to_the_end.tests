@@ -12,6 +12,16 @@ fn Detective.with_a_secret_missing(number: u32) -> Detective {
   her
 }
 
+// She challenges with her first two notes, again and again.
+fn Detective.challenge_wrongly(edit self, count: Int) {
+  (a, b) = (copy @heard[0], copy @heard[1])
+  for _ in 0..count {
+    @challenge(a, b)
+    expect @story().title == "Hmm, no"
+    @press("\rn")
+  }
+}
+
 test "in case 2, the hints go on to the last secret" {
   var her = Detective.with_a_secret_missing(2)
   expect her.screen.contains("Party in 37 minutes") and her.screen.contains("Secrets  3 of 4")
@@ -80,29 +90,42 @@ test "in case 0, the hints go on to the cake if it's all that's missing" {
   expect her.accuse(:uncle) == []
 }
 
+test "in case 0, the hints start with the crumbs even if she has found the cake by luck" {
+  var her = Detective.new(0)
+  her.follow(:search(:garage))
+  expect her.screen.contains("Cake     found!") and her.screen.contains("CAKE!")
+  expect not her.screen.contains(".·:·.")
+  expect her.thought() == "Cakes leave crumbs. Try searching the Kitchen."
+  her.follow(:search(:kitchen))
+  expect her.thought() == "Cakes leave crumbs. Try searching the Hall."
+  her.follow(:search(:hall))
+  expect her.thought() == "Where was Mum at 3:00? You haven't asked yet."
+}
+
 test "in case 2, once the hour is up, the hint only says to name the thief" {
   var her = Detective.with_a_secret_missing(2)
-  (a, b) = (copy her.heard[0], copy her.heard[1])
-  for _ in 0..19 {
-    her.challenge(a, b)
-    expect her.story().title == "Hmm, no"
-    her.press("\rn")
-  }
-
+  her.challenge_wrongly(19)
   expect her.screen.contains("Ding dong!") and her.hint() == :name_the_thief
   her.press("n")
   expect her.accuse(:auntie) == ["Every secret"]
 }
 
+test "in case 0, the last minute goes on a wrong challenge, and she has to guess" {
+  var her = Detective.new(0)
+  her.follow_all([:search(:kitchen), :ask(:mum, 0)])
+  her.challenge_wrongly(28)
+  expect her.screen.lines()[0].ends_with("Party in 1 minute")
+
+  her.challenge_wrongly(1)
+  expect her.screen.lines()[0].ends_with("Ding dong! Time to name the thief.")
+  expect her.thought()
+    == "Grandpa is at the door. You'll have to trust your nose, and name someone."
+}
+
 test "in case 62, the hints still win every star after five wrong challenges" {
   var her = Detective.new(62)
   her.follow_all([:search(:kitchen), :search(:lounge)])
-  (a, b) = (copy her.heard[0], copy her.heard[1])
-  for _ in 0..5 {
-    her.challenge(a, b)
-    her.press("\rn")
-  }
-
+  her.challenge_wrongly(5)
   expect her.screen.contains("Party in 46 minutes")
   _ = her.follow_hints()
   expect her.screen.contains("Party in 15 minutes") and her.accuse(her.actual().thief) == []
