@@ -7,6 +7,7 @@ import ./moves
 import ./mystery { Fib, Level, Mystery }
 import ./playthrough
 import ./samples
+import ./story
 
 fn walk_to(edit current: Game, room: Room) {
   for direction in moves.way_to(current, room) { _ = current.walk(direction) }
@@ -226,9 +227,10 @@ test "ordinary cases 0 to 49 keep their hints" {
   set_time_limit(120s)
   var digest = sha256.Sha256.new()
   for number in 0..50 {
-    digest.add("{check_hints_from(Game.new(generate.case_numbered(u32(number))))}")
+    given = check_hints_from(Game.new(generate.case_numbered(u32(number))))
+    digest.add("{given.map(hint => story.thought(hint))}")
   }
 
   expect codec.hex(digest.digest())
-    == "8e9c04564b98a940607d4e2b59e67c6e3139dd47eac27272cb58f6fc6756dcd8"
+    == "3eec9007778db5ec7e3fffeb53762b4228c1be7b57646c6dcf157aa85b7926d1"
 }
