@@ -8,12 +8,11 @@ import ./notebook { Notebook }
 import ./solver
 import ./to_do
 
+// If her notes already show where that relative was then, the hint says to ask anyway.
+pub data Question { person: Person, time: Time, is_answered: Bool = false }
+
 // A way to get more evidence.
-pub type Lead =
-  | follow_crumbs(Room)
-  | ask(Person, Time)
-  | ask_anyway(Person, Time)  // Her notes already show where they were.
-  | search(Room)
+pub type Lead = follow_crumbs(Room) | ask(Question) | search(Room)
 
 pub type Missing = cake | secret | both
 
@@ -34,18 +33,17 @@ spec fn earns_every_star(current: Game) -> Bool {
 spec fn Lead.is_new(self, current: Game) -> Bool {
   match self {
     :follow_crumbs(room) | :search(room) => not current.has_searched(room)
-    :ask(person, time) | :ask_anyway(person, time) => not current.has_asked(person, time)
+    :ask(question) => not current.has_asked(question.person, question.time)
   }
 }
 
 spec fn Lead.matters(self, current: Game) -> Bool {
-  if self is :ask(_, time) | :ask_anyway(_, time) { current.case.matters(time) } else { true }
+  if self is :ask(question) { current.case.matters(question.time) } else { true }
 }
 
-// Whether it asks where someone was, though her notebook is sure of that.
-spec fn Lead.is_answered(self, current: Game) -> Bool {
-  :ask(person, time) | :ask_anyway(person, time) = self else return false
-  any room: Room { current.notes.surely_places(person, room, time) }
+// Whether her notebook is sure of where someone was.
+spec fn notes_answer(notes: Notebook, person: Person, time: Time) -> Bool {
+  any room: Room { notes.surely_places(person, room, time) }
 }
 
 // Whether she has searched everywhere, and each question that matters is asked or answered.
@@ -53,7 +51,7 @@ spec fn has_only_answered_questions(current: Game) -> Bool {
   (every room: Room { current.has_searched(room) }) and every person: Person {
     every time: Time {
       if current.case.matters(time) {
-        current.has_asked(person, time) or Lead.ask(person, time).is_answered(current)
+        current.has_asked(person, time) or notes_answer(current.notes, person, time)
       }
     }
   }
@@ -80,14 +78,16 @@ pub fn next_step(current: Game) -> Hint {
 
   // It never asks what her notebook is sure of, unless a star is missing and nothing else is left.
   claim if result is :investigate(lead) | :keep_looking(_, lead) {
-    if lead.is_answered(current) {
+    if lead is :ask(question) and notes_answer(current.notes, question.person, question.time) {
       has_only_answered_questions(current) and not earns_every_star(current)
     }
   }
 
   // It says to ask anyway just when her notebook is sure.
   claim if result is :investigate(lead) | :keep_looking(_, lead) {
-    (lead is :ask_anyway(_, _)) == lead.is_answered(current)
+    if lead is :ask(question) {
+      question.is_answered == notes_answer(current.notes, question.person, question.time)
+    }
   }
 
   claim if result is :compare(room, time) {
@@ -142,11 +142,11 @@ pub fn next_step(current: Game) -> Hint {
 pub proof fn hints_keep_to_the_three_times(current: Game) {
   require solver.is_fit_to_play(current.case)
   claim if next_step(current) is :investigate(lead) | :keep_looking(_, lead) {
-    if lead is :ask(_, time) | :ask_anyway(_, time) {
+    if lead is :ask(question) {
       (every room in current.case.trail { current.has_searched(room) })
         and current.case.clue(:kitchen).fact is :cake_there(seen)
         and current.case.clue(current.case.hiding_place()).fact is :cake_gone(hidden)
-        and seen < time < hidden
+        and seen < question.time < hidden
     }
   }
 }
@@ -195,8 +195,13 @@ fn question_or_search(current: Game) -> Lead {
   proved require not has_tried_everything(current)
   claim never panics
   claim result.is_new(current) and result.matters(current)
-  claim (result is :ask_anyway(_, _)) == result.is_answered(current)
-  claim if result.is_answered(current) { has_only_answered_questions(current) }
+  claim if result is :ask(question) {
+    question.is_answered == notes_answer(current.notes, question.person, question.time)
+  }
+
+  claim if result is :ask(question) and question.is_answered {
+    has_only_answered_questions(current)
+  }
 
   best_lead(current.notes, times_that_matter(current)) else panic("she hasn't tried everything")
 }
@@ -219,7 +224,7 @@ fn best_lead(notes: Notebook, times: [Time]) -> Lead? {
 // Questions about when the cake could have gone come first, then searches, then other questions.
 fn first_lead(notes: Notebook, times: [Time], may_ask: fn(Person, Time) -> Bool) -> Lead? {
   claim match result {
-    some(:ask(person, time) | :ask_anyway(person, time)) =>
+    some(:ask(Question { person, time, .. })) =>
       times.has(time) and not notes.has_answer(person, time) and may_ask(person, time)
     some(:search(room) | :follow_crumbs(room)) => not notes.has_clue(room)
     none => (every room: Room { notes.has_clue(room) }) and every person: Person {
@@ -241,8 +246,7 @@ fn open_question(notes: Notebook, times: [Time], may_ask: fn(Person, Time) -> Bo
   for time in times {
     if Person.all.first_where(who => not notes.has_answer(who, time) and may_ask(who, time))
         is some(person) {
-      is_answered = notes.sure_room(person, time) is not none
-      return if is_answered { :ask_anyway(person, time) } else { :ask(person, time) }
+      return :ask(Question { person, time, is_answered: notes.sure_room(person, time) is not none })
     }
   }
 

@@ -3,7 +3,7 @@ import random
 import sha256
 import ./facts { can_both_be_true }
 import ./generate
-import ./moves
+import ./moves { ask }
 import ./mystery { Fib, Level, Mystery }
 import ./playthrough
 import ./samples
@@ -27,7 +27,7 @@ fn follow(edit current: Game, lead: Lead) {
       walk_to(edit current, room)
       _ = current.search()
     }
-    :ask(person, time) | :ask_anyway(person, time) => {
+    :ask(Question { person, time, .. }) => {
       walk_to(edit current, current.case.waiting_in[Int(person)])
       _ = current.ask(time)
     }
@@ -37,7 +37,7 @@ fn follow(edit current: Game, lead: Lead) {
 const every_time: List<Time> = [0, 1, 2, 3, 4, 5]
 
 fn questions_about(times: [Time]) -> List<Lead> {
-  Person.all.flat_map(person => times.map(time => Lead.ask(person, time)))
+  Person.all.flat_map(person => times.map(time => ask(person, time)))
 }
 
 // She leaves out some of the searches and the questions about these times, does the rest in any
@@ -148,7 +148,7 @@ test "in tricky cases 0 to 199, the hints make up for four questions about the w
   set_time_limit(120s)
   var current = Game.new(generate.case_numbered(u32(each(0..200)), :tricky))
   :cake_there(time) = current.search().fact else panic("the kitchen's clue is about the cake")
-  for person in Person.all[..4] { follow(edit current, :ask(person, time)) }
+  for person in Person.all[..4] { follow(edit current, ask(person, time)) }
   expect current.minutes_left == 34
   _ = check_hints_from(current)
 }
@@ -158,7 +158,7 @@ test "the crumbs come first even if she has found the cake by luck" {
   case.fibs.push(Fib { person: :dad, time: 3, cover: :lounge, secret: :nap })
   var current = Game.new(case)
   follow(edit current, :search(:laundry))
-  for question in questions_about([1, 2]) + [:ask(:mum, 3)] { follow(edit current, question) }
+  for question in questions_about([1, 2]) + [ask(:mum, 3)] { follow(edit current, question) }
   while next_step(current) is :compare(room, time) { challenge_square(edit current, room, time) }
   expect next_step(current) == :keep_looking(:secret, :follow_crumbs(:kitchen))
 }
@@ -169,7 +169,7 @@ test "in a tricky case, the fib that a hint picks doesn't depend on who the thie
   case.fibs.insert(each(0, 4), Fib { person: :dad, time: 3, cover: :lounge, secret: none })
   case.clue_times[Int(Room.study)] = 2
   var current = Game.new(case)
-  leads: List<Lead> = [:ask(:dad, 3), :ask(:gran, 3), :ask(:ben, 2), :search(:study)]
+  leads: List<Lead> = [ask(:dad, 3), ask(:gran, 3), ask(:ben, 2), :search(:study)]
   for lead in leads { follow(edit current, lead) }
   expect solver.exposed_fibs(current.case, current.notes).size == 2
   expect next_step(current) == :compare(:study, 2)
@@ -179,10 +179,10 @@ test "a note about another time, or about where someone wasn't, doesn't answer a
   var current = Game.new(samples.case())
   for room in copy current.case.trail { follow(edit current, :search(room)) }
   follow(edit current, :search(:garage))
-  follow(edit current, :ask(:mum, 2))
+  follow(edit current, ask(:mum, 2))
   expect current.notes.entries.any(entry => entry.fact == :only([], :garage, 1))
   expect current.notes.sure_room(:mum, 2) == :hall
-  expect next_step(current) == :investigate(:ask(:mum, 1))
+  expect next_step(current) == :investigate(ask(:mum, 1))
 }
 
 test "in cases 0 to 199, a hint asks what she knows only when nothing else can win a star" {
@@ -197,7 +197,7 @@ test "in cases 0 to 199, a hint asks what she knows only when nothing else can w
       expect Room.all.all(room => current.has_searched(room))
       expect questions_about(every_time.filter(time => current.case.matters(time))).all(
         question => playthrough.is_answered(current, question)
-          or (question is :ask(person, time) and current.has_asked(person, time))
+          or (question is :ask(Question { person, time, .. }) and current.has_asked(person, time))
       )
     }
 

@@ -1,11 +1,16 @@
 // Moves that the tests share, which look at the case and go straight to the game without any keys.
 import random
+import ./afternoon { Person, Time }
 import ./app { App }
 import ./game { Game }
+import ./hints { Lead, Question }
 import ./house { Direction, Room }
 import ./mystery { Fib }
 import ./notebook { Entry }
 import ./playthrough { clash }
+
+// A question that her notes don't answer yet, for a test to follow or to expect from a hint.
+pub fn ask(person: Person, time: Time) -> Lead { :ask(Question { person, time }) }
 
 // Lists the steps of a random walk from where she is to that room. Some of them meet a wall.
 pub fn way_to(current: Game, room: Room) -> List<Direction> {

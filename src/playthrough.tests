@@ -5,7 +5,7 @@ import ./afternoon { Person, Time }
 import ./facts { Fact, can_both_be_true }
 import ./game { Game }
 import ./generate
-import ./hints
+import ./hints { Question }
 import ./house { Direction, Room }
 import ./mystery { Level, Mystery }
 import ./story
@@ -143,7 +143,8 @@ fn steps_left(current: Game) -> List<hints.Lead> {
   for time in three_times(current.case) {
     is_urgent = Person.all.any(person => had_a_chance_at(known, person, time))
     for person in Person.all.filter(person => not current.has_asked(person, time)) {
-      if is_urgent { urgent.push(:ask(person, time)) } else { others.push(:ask(person, time)) }
+      question = Question { person, time }
+      if is_urgent { urgent.push(:ask(question)) } else { others.push(:ask(question)) }
     }
   }
 
@@ -153,7 +154,7 @@ fn steps_left(current: Game) -> List<hints.Lead> {
 
 // If it asks where someone was, lists everyone whom sure notes put in the same room, them included.
 fn known_party(current: Game, lead: hints.Lead) -> List<Person> {
-  :ask(person, time) | :ask_anyway(person, time) = lead else return []
+  :ask(Question { person, time, .. }) = lead else return []
   placed = current.notes.sure_facts().flat_map(fact => placements(fact))
   (_, room, _) = placed.first_where(((who, _, at)) => (who, at) == (person, time)) else return []
   Person.all.filter(other => placed.has((other, room, time)))
@@ -165,9 +166,9 @@ pub fn is_answered(current: Game, lead: hints.Lead) -> Bool {
 
 fn expected_step(current: Game) -> hints.Lead? {
   steps = steps_left(current)
-  if steps.first_where(step => not is_answered(current, step)) is some(step) { return step }
-  question = steps.first_where(step => known_party(current, step).size == 1) else steps.first()
-  if question is some(:ask(person, time)) { :ask_anyway(person, time) } else { none }
+  if steps.first_where(each => not is_answered(current, each)) is some(fresh) { return fresh }
+  step = steps.first_where(each => known_party(current, each).size == 1) else steps.first()
+  if step is some(:ask(question)) { :ask(Question { ..question, is_answered: true }) } else { none }
 }
 
 // A lead has to be new, and she has to have time for it.
@@ -175,7 +176,7 @@ fn check_lead(current: Game, lead: hints.Lead) {
   expect current.minutes_left > 0
   expect (lead is :follow_crumbs(_))
     == current.case.trail.any(room => not current.has_searched(room))
-  if lead is :ask(_, time) | :ask_anyway(_, time) { expect three_times(current.case).has(time) }
+  if lead is :ask(question) { expect three_times(current.case).has(question.time) }
   if lead is not :follow_crumbs(_) { expect expected_step(current) == lead }
   match lead {
     :follow_crumbs(room) => {
@@ -183,7 +184,7 @@ fn check_lead(current: Game, lead: hints.Lead) {
       expect not current.has_searched(room)
     }
     :search(room) => expect not current.has_searched(room)
-    :ask(person, time) | :ask_anyway(person, time) => expect not current.has_asked(person, time)
+    :ask(question) => expect not current.has_asked(question.person, question.time)
   }
 }
 

@@ -3,7 +3,7 @@
 // whoever adds a sentence has to say here what a player would take it to mean.
 import ./afternoon { Person, Time }
 import ./facts { Fact }
-import ./hints { Hint, Lead, Missing }
+import ./hints { Hint, Lead, Missing, Question }
 import ./house { Room }
 import ./notebook { Entry }
 
@@ -270,9 +270,10 @@ fn lead(text: Str) -> Lead {
   Wording { form, people, rooms, times } = wording(text)
   match form {
     "Cakes leave crumbs. Try searching the WHERE." => :follow_crumbs(rooms[0])
-    "Where was WHO at WHEN? You haven't asked yet." => :ask(people[0], times[0])
+    "Where was WHO at WHEN? You haven't asked yet." =>
+      :ask(Question { person: people[0], time: times[0] })
     "Your notes show where WHO was at WHEN, but ask anyway. You might hear a fib, or learn who they saw." =>
-      :ask_anyway(people[0], times[0])
+      :ask(Question { person: people[0], time: times[0], is_answered: true })
     "There might be a clue in the WHERE." => :search(rooms[0])
     else => panic("this isn't a hint: {text}")
   }

@@ -1,7 +1,7 @@
 // The prose around the facts. A passage is a list of paragraphs.
 import ./afternoon { Person, Time, clock }
 import ./game { Challenge, Game, minutes_for_mistake }
-import ./hints { Hint, Lead, Missing }
+import ./hints { Hint, Lead, Missing, Question }
 import ./house { Room }
 import ./mystery { Fib, Motive, Mystery, Secret }
 import ./notebook { Entry }
@@ -210,11 +210,19 @@ pub fn ending(current: Game, accused: Person) -> (Text, List<Text>) {
   }
 }
 
+fn prompt(question: Question) -> Text {
+  (name, time) = (question.person.title, clock(question.time))
+  if question.is_answered {
+    "Your notes show where {name} was at {time}, but ask anyway. You might hear a fib, or learn who they saw."
+  } else {
+    "Where was {name} at {time}? You haven't asked yet."
+  }
+}
+
 fn suggestion(lead: Lead) -> Text {
   match lead {
     :follow_crumbs(room) => "Cakes leave crumbs. Try searching the {room.title}."
-    :ask(person, time) => "Where was {person.title} at {clock(time)}? You haven't asked yet."
-    :ask_anyway(person, time) => "Your notes show where {person.title} was at {clock(time)}, but ask anyway. You might hear a fib, or learn who they saw."
+    :ask(question) => prompt(question)
     :search(room) => "There might be a clue in the {room.title}."
   }
 }

@@ -39,8 +39,8 @@ test "every hint that could be given reads back as its step" {
   (person, room, time) = (each(Person.all), each(Room.all), each(0..6))
   leads: List<Lead> = [
     :follow_crumbs(room),
-    :ask(person, time),
-    :ask_anyway(person, time),
+    :ask(Question { person, time }),
+    :ask(Question { person, time, is_answered: true }),
     :search(room),
   ]
   var steps: List<Hint> = [:compare(room, time), :name_the_thief, :guess]

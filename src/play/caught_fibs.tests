@@ -1,5 +1,6 @@
 // Nobody tells her a fib that she has already caught.
 import ../afternoon { Person, Time }
+import ../moves { ask }
 import ./detective { Detective }
 
 // Returns all that they say.
@@ -12,7 +13,7 @@ fn Detective.reply(edit self, person: Person, time: Time) -> Text {
 
 test "in case 0, Mum repeats her fib only until it's caught" {
   var her = Detective.new(0)
-  her.follow_all([:search(:hall), :ask(:mum, 2)])
+  her.follow_all([:search(:hall), ask(:mum, 2)])
   fib = "At 3:00 I was in the Hall, all by myself."
   expect her.screen.contains(fib) and her.reply(:mum, 2).contains(fib)
 
@@ -27,7 +28,7 @@ test "in case 0, Mum repeats her fib only until it's caught" {
 
 test "in case 0, the room's description takes the place of a fib that's caught" {
   var her = Detective.new(0)
-  her.follow_all([:search(:hall), :ask(:mum, 2)])
+  her.follow_all([:search(:hall), ask(:mum, 2)])
   her.compare(:hall, 2)
   expect her.story().passage() == [
     "You pick your way across a dangerous field of building bricks.",
@@ -37,7 +38,7 @@ test "in case 0, the room's description takes the place of a fib that's caught" 
 
 test "in case 0, a later answer stays on the page when a fib is caught" {
   var her = Detective.new(0)
-  her.follow_all([:search(:hall), :ask(:mum, 2), :ask(:mum, 0)])
+  her.follow_all([:search(:hall), ask(:mum, 2), ask(:mum, 0)])
   her.compare(:hall, 2)
   expect her.story().passage()[1]
     == `Mum: "Quickly, then, sweetheart. At 2:00 I was in the Study, all by myself."`

@@ -4,7 +4,7 @@ import random
 import ../afternoon { Afternoon, Person, Time }
 import ../app { App }
 import ../game { Game }
-import ../hints { Hint, Lead }
+import ../hints { Hint, Lead, Question }
 import ../house { Direction, Room }
 import ../mystery { Level }
 import ../notebook { Entry }
@@ -206,7 +206,7 @@ pub fn Detective.follow(edit self, lead: Lead) {
       @wander_until(her => her.room() == room)
       _ = @search()
     }
-    :ask(person, time) | :ask_anyway(person, time) => {
+    :ask(Question { person, time, .. }) => {
       @wander_until(her => her.relative() == person)
       @ask(person, time)
     }

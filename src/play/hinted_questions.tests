@@ -1,18 +1,16 @@
 // A hint asks only about the three times. It passes over what her notes already show, or else says
 // why she should ask anyway.
-import ../afternoon { Person, Time }
-import ../hints { Hint }
+import ../hints { Hint, Question }
+import ../moves { ask }
 import ../notebook { Entry }
 import ./detective { Detective }
 
 const ask_flo_anyway = "Your notes show where Auntie Flo was at 3:30, but ask anyway. You might hear a fib, or learn who they saw."
 
-// Lists the questions that these hints suggest, however they're worded.
-fn questions_in(given: [Hint]) -> List<(Person, Time)> {
+fn questions_in(given: [Hint]) -> List<Question> {
   given.filter_map(hint => {
     :investigate(lead) | :keep_looking(_, lead) = hint else return none
-    :ask(person, time) | :ask_anyway(person, time) = lead else return none
-    (person, time)
+    if lead is :ask(question) { question } else { none }
   })
 }
 
@@ -26,7 +24,7 @@ fn Detective.follow_hints_to(edit self, minutes: Int) {
 
 test "in cases 187 and 3, the hints don't ask about times that the crumbs rule out" {
   var her = Detective.new(187)
-  expect questions_in(her.follow_hints()).all(((_, time)) => time is 2..=4)
+  expect questions_in(her.follow_hints()).all(question => question.time is 2..=4)
   expect her.screen.contains("Party in 28 minutes") and her.accuse(her.actual().thief) == []
 
   her = Detective.new(3)
@@ -36,14 +34,14 @@ test "in cases 187 and 3, the hints don't ask about times that the crumbs rule o
 
 test "in tricky case 1, the hints pass over everyone who was with Mum" {
   var her = Detective.new(1, :tricky)
-  her.follow_all([:search(:kitchen), :search(:bedroom), :search(:garage), :ask(:mum, 2)])
+  her.follow_all([:search(:kitchen), :search(:bedroom), :search(:garage), ask(:mum, 2)])
   expect her.thought() == "Where was Ben at 3:00? You haven't asked yet."
-  her.follow(:ask(:ben, 2))
-  expect her.hint() == :investigate(:ask(:mum, 3))
+  her.follow(ask(:ben, 2))
+  expect her.hint() == :investigate(ask(:mum, 3))
 
   // She may still ask Dad herself.
   expect her.screen.contains("Party in 32 minutes")
-  her.follow(:ask(:dad, 2))
+  her.follow(ask(:dad, 2))
   expect her.screen.contains("Party in 31 minutes")
   expect her.heard == her.game().notes.entries
   expect her.heard.has(Entry {
@@ -56,29 +54,31 @@ test "in tricky case 12, the hint passes over Mum, whom a clue puts in the Bedro
   var her = Detective.new(12, :tricky)
   her.follow_all([:search(:kitchen), :search(:playroom), :search(:bedroom), :search(:study)])
   expect her.sightings(:mum, 1) == [(:bedroom, true)]
-  expect her.hint() == :investigate(:ask(:dad, 1))
+  expect her.hint() == :investigate(ask(:dad, 1))
 }
 
 test "in case 12, the hint passes over Auntie Flo once Gran has spotted her" {
   var her = Detective.new(12)
   her.follow_all([:search(:kitchen), :search(:laundry), :search(:hall), :search(:lounge)])
-  her.follow_all([:ask(:mum, 2), :ask(:mum, 3), :ask(:dad, 2), :ask(:dad, 3)])
-  expect her.screen.contains("Party in 48 minutes") and her.hint() == :investigate(:ask(:auntie, 3))
+  her.follow_all([ask(:mum, 2), ask(:mum, 3), ask(:dad, 2), ask(:dad, 3)])
+  expect her.screen.contains("Party in 48 minutes") and her.hint() == :investigate(ask(:auntie, 3))
 
-  her.follow(:ask(:gran, 3))
+  her.follow(ask(:gran, 3))
   expect her.sightings(:auntie, 3) == [(:garden, true)]
-  expect her.screen.contains("Party in 47 minutes") and her.hint() == :investigate(:ask(:ben, 3))
+  expect her.screen.contains("Party in 47 minutes") and her.hint() == :investigate(ask(:ben, 3))
 }
 
 test "in case 10, no hint asks about Dad" {
   var her = Detective.new(10)
-  expect questions_in(her.follow_hints()).all(((person, _)) => person != :dad)
+  expect questions_in(her.follow_hints()).all(question => question.person != :dad)
   expect her.screen.contains("Party in 44 minutes") and her.accuse(:gran) == []
 }
 
 test "in tricky case 43, the hints pass over questions after she could name the thief too" {
   var her = Detective.new(43, :tricky)
-  _ = her.follow_hints_until((_, hint) => hint is :keep_looking(_, :ask(_, _)))
+  _ = her.follow_hints_until(
+    (_, hint) => hint is :keep_looking(_, :ask(Question { is_answered: false, .. }))
+  )
   expect her.screen.contains("Party in 10 minutes")
   expect her.thought()
     == "You could name the thief now, but a secret is still missing. Where was Gran at 3:30? You haven't asked yet."

@@ -1,6 +1,8 @@
 // The hints go on until naming the thief would win all four stars, or time is up.
 import ../afternoon { Person }
+import ../hints { Question }
 import ../house { Room }
+import ../moves { ask }
 import ./checks
 import ./detective { Detective }
 
@@ -8,7 +10,8 @@ import ./detective { Detective }
 fn Detective.with_a_secret_missing(number: u32) -> Detective {
   var her = Detective.new(number)
   given = her.follow_hints_until((_, hint) => hint is :keep_looking(_, _))
-  expect given.last() is some(:keep_looking(:secret, :ask(_, _) | :search(_)))
+  expect given.last()
+    is some(:keep_looking(:secret, :ask(Question { is_answered: false, .. }) | :search(_)))
   her
 }
 
@@ -45,18 +48,18 @@ test "in case 0, they end as soon as one suspect is left, since nothing is missi
     :investigate(:follow_crumbs(:kitchen)),
     :investigate(:follow_crumbs(:hall)),
     :investigate(:follow_crumbs(:garage)),
-    :investigate(:ask(:mum, 2)),
+    :investigate(ask(:mum, 2)),
     :compare(:hall, 2),
-    :investigate(:ask(:dad, 2)),
-    :investigate(:ask(:gran, 2)),
+    :investigate(ask(:dad, 2)),
+    :investigate(ask(:gran, 2)),
     :compare(:laundry, 2),
-    :investigate(:ask(:uncle, 2)),
-    :investigate(:ask(:auntie, 2)),
-    :investigate(:ask(:ben, 2)),
+    :investigate(ask(:uncle, 2)),
+    :investigate(ask(:auntie, 2)),
+    :investigate(ask(:ben, 2)),
     :compare(:garden, 2),
     :compare(:study, 2),
-    :investigate(:ask(:mum, 3)),
-    :investigate(:ask(:dad, 3)),
+    :investigate(ask(:mum, 3)),
+    :investigate(ask(:dad, 3)),
     :investigate(:search(:lounge)),
     :investigate(:search(:study)),
     :investigate(:search(:bedroom)),
@@ -79,7 +82,7 @@ test "in case 0, they end as soon as one suspect is left, since nothing is missi
 test "in case 0, the hints go on to the cake if it's all that's missing" {
   var her = Detective.new(0)
   for person in Person.all {
-    for time in 0..6 { her.follow(:ask(person, time)) }
+    for time in 0..6 { her.follow(ask(person, time)) }
   }
 
   for room in Room.all.filter(room => room != :garage) { her.follow(:search(room)) }
@@ -112,7 +115,7 @@ test "in case 2, once the hour is up, the hint only says to name the thief" {
 
 test "in case 0, the last minute goes on a wrong challenge, and she has to guess" {
   var her = Detective.new(0)
-  her.follow_all([:search(:kitchen), :ask(:mum, 0)])
+  her.follow_all([:search(:kitchen), ask(:mum, 0)])
   her.challenge_wrongly(28)
   expect her.screen.lines()[0].ends_with("Party in 1 minute")
 

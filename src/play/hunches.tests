@@ -1,5 +1,6 @@
 // The lineup warns her exactly when naming the thief wouldn't win "Proved it".
 import ../afternoon { Person }
+import ../moves { ask }
 import ../mystery { Level }
 import ./checks { hunch_warning }
 import ./detective { Detective }
@@ -41,8 +42,8 @@ test "in case 0, the lineup still warns her when Uncle Ted would rather not say"
 
 test "in case 15, the lineup warns her when only the doors clear Dad" {
   var her = Detective.new(15)
-  _ = her.follow_hints_until((_, hint) => hint == :investigate(:ask(:dad, 4)))
-  her.follow(:ask(:dad, 4))
+  _ = her.follow_hints_until((_, hint) => hint == :investigate(ask(:dad, 4)))
+  her.follow(ask(:dad, 4))
   expect her.screen.contains("Party in 44 minutes") and her.is_warned()
 
   her.press("a4\r")

@@ -1,5 +1,6 @@
 // A tricky case has too few minutes to ask everything, and has shy relatives.
 import ../afternoon { Person }
+import ../moves { ask }
 import ../reader
 import ../screens { Panel, panels }
 import ./checks
@@ -13,7 +14,7 @@ fn Detective.counts(self) -> Panel {
 test "in tricky case 0, all 36 questions leave time for only two searches" {
   var her = Detective.new(0, :tricky)
   for person in Person.all {
-    for time in 0..6 { her.follow(:ask(person, time)) }
+    for time in 0..6 { her.follow(ask(person, time)) }
   }
 
   expect her.screen.contains("Party in 4 minutes")
