@@ -122,19 +122,9 @@ pub fn next_step(current: Game) -> Hint {
     return if has_one_suspect { :name_the_thief } else { :guess }
   }
 
-  if not has_one_suspect {
-    return :investigate(crumbs(current) else question_or_search(current))
-  }
-
-  if not current.has_found_cake() {
-    lead = crumbs(current) else panic("the cake is at the end of the trail")
-    return :keep_looking(if current.has_every_secret() { :cake } else { :both }, lead)
-  }
-
-  if current.has_every_secret() { return :name_the_thief }
-
-  // She may have come across the cake by luck, and still not know which times matter.
-  :keep_looking(:secret, crumbs(current) else question_or_search(current))
+  if not has_one_suspect { return :investigate(next_lead(current)) }
+  missing = what_is_missing(current) else return :name_the_thief
+  :keep_looking(missing, next_lead(current))
 }
 
 // A hint never spends her minutes on a time that the crumbs rule out, or might yet. It asks only
@@ -186,12 +176,18 @@ fn fib_to_challenge(current: Game) -> Fib? {
   }
 }
 
-fn crumbs(current: Game) -> Lead? {
-  :follow_crumbs(try current.case.trail.first_where(room => not current.has_searched(room)))
+fn what_is_missing(current: Game) -> Missing? {
+  match (current.has_found_cake(), current.has_every_secret()) {
+    (true, true) => none
+    (false, true) => :cake
+    (true, false) => :secret
+    (false, false) => :both
+  }
 }
 
-// This doesn't look at who fibbed, so the choice gives no secret away.
-fn question_or_search(current: Game) -> Lead {
+// The crumbs come first even if she has come across the cake by luck, since it takes the clues at
+// both their ends to show which times matter.
+fn next_lead(current: Game) -> Lead {
   proved require not has_tried_everything(current)
   claim never panics
   claim result.is_new(current) and result.matters(current)
@@ -203,7 +199,12 @@ fn question_or_search(current: Game) -> Lead {
     has_only_answered_questions(current)
   }
 
-  best_lead(current.notes, times_that_matter(current)) else panic("she hasn't tried everything")
+  if first_unsearched(current.notes, current.case.trail) is some(room) {
+    return :follow_crumbs(room)
+  }
+
+  lead_after_crumbs(current.notes, times_that_matter(current))
+    else panic("she hasn't tried everything")
 }
 
 fn times_that_matter(current: Game) -> List<Time> {
@@ -212,43 +213,58 @@ fn times_that_matter(current: Game) -> List<Time> {
   all_times.filter(time => current.case.matters(time))
 }
 
+// Whom to ask about a time, going by where her sure notes put them then.
+type Whom = not_placed | not_in_company | anyone
+
+fn Whom.includes(self, notes: Notebook, person: Person, time: Time) -> Bool {
+  match self {
+    :not_placed => notes.sure_room(person, time) is none
+    :not_in_company => not notes.shows_company(person, time)
+    :anyone => true
+  }
+}
+
+// The order of the questions and searches. It isn't told who fibbed, so it gives no secret away.
+//
 // A question that her notes already answer is the last resort. It can't be left out, since the
 // reply may be a fib that she has to catch, or the only glimpse of someone. A fib is the likelier,
 // and nobody who had company tells one.
-fn best_lead(notes: Notebook, times: [Time]) -> Lead? {
-  first_lead(notes, times, (person, time) => notes.sure_room(person, time) is none)
-    else first_lead(notes, times, (person, time) => not notes.shows_company(person, time))
-    else first_lead(notes, times, (_, _) => true)
+fn lead_after_crumbs(notes: Notebook, times: [Time]) -> Lead? {
+  known = notes.sure_facts()
+  theft_times = times.filter(time => could_have_gone_at(known, time))
+  first_question(notes, theft_times, :not_placed)
+    else first_search(notes)
+    else first_question(notes, times, :not_placed)
+    else first_question(notes, theft_times, :not_in_company)
+    else first_question(notes, times, :not_in_company)
+    else first_question(notes, theft_times, :anyone)
+    else first_question(notes, times, :anyone)
 }
 
-// Questions about when the cake could have gone come first, then searches, then other questions.
-fn first_lead(notes: Notebook, times: [Time], may_ask: fn(Person, Time) -> Bool) -> Lead? {
+fn first_question(notes: Notebook, times: [Time], whom: Whom) -> Lead? {
   claim match result {
     some(:ask(Question { person, time, .. })) =>
-      times.has(time) and not notes.has_answer(person, time) and may_ask(person, time)
-    some(:search(room) | :follow_crumbs(room)) => not notes.has_clue(room)
-    none => (every room: Room { notes.has_clue(room) }) and every person: Person {
-      every time in times { notes.has_answer(person, time) or not may_ask(person, time) }
+      times.has(time) and not notes.has_answer(person, time) and whom.includes(notes, person, time)
+    some(_) => false
+    none => every person: Person {
+      every time in times {
+        notes.has_answer(person, time) or not whom.includes(notes, person, time)
+      }
     }
   }
 
-  known = notes.sure_facts()
-  open_question(notes, times.filter(time => could_have_gone_at(known, time)), may_ask)
-    else open_search(notes)
-    else open_question(notes, times, may_ask)
-}
-
-fn open_search(notes: Notebook) -> Lead? {
-  :search(try Room.all.first_where(room => not notes.has_clue(room)))
-}
-
-fn open_question(notes: Notebook, times: [Time], may_ask: fn(Person, Time) -> Bool) -> Lead? {
   for time in times {
-    if Person.all.first_where(who => not notes.has_answer(who, time) and may_ask(who, time))
-        is some(person) {
-      return :ask(Question { person, time, is_answered: notes.sure_room(person, time) is not none })
-    }
+    person = Person.all.first_where(
+      who => not notes.has_answer(who, time) and whom.includes(notes, who, time)
+    ) else continue
+    return :ask(Question { person, time, is_answered: notes.sure_room(person, time) is not none })
   }
 
   none
+}
+
+fn first_search(notes: Notebook) -> Lead? { :search(try first_unsearched(notes, Room.all)) }
+
+fn first_unsearched(notes: Notebook, rooms: [Room]) -> Room? {
+  rooms.first_where(room => not notes.has_clue(room))
 }
