@@ -6,6 +6,7 @@ import ./house { Direction, House, Room }
 import ./mystery { Fib, Level, Motive, Mystery, Secret }
 import ./notebook { Notebook }
 import ./solver
+import ./theft_window { TheftWindow }
 
 const other_rooms: List<Room> = Room.all.filter(room => room != :kitchen)
 
@@ -60,10 +61,9 @@ fn draft(edit rng: Rng, level: Level, downfalls: [Downfall]) -> Mystery? {
   plan = House.generate(edit rng)
   thief = pick(edit rng, Person.all)
 
-  // The two clues about the cake leave three times at which it could have gone.
-  last_seen = rng.below(2)
-  window: List<Time> = [last_seen + 1, last_seen + 2, last_seen + 3]
-  taken_at = pick(edit rng, window)
+  // The afternoon is just long enough for two windows, with a clue on each side.
+  window = TheftWindow { last_seen: rng.below(2) }
+  taken_at = pick(edit rng, window.times())
 
   theft = Errand { person: thief, room: :kitchen, time: taken_at }
   errands = secret_errands(edit rng, level, thief, taken_at, window)
@@ -74,17 +74,7 @@ fn draft(edit rng: Rng, level: Level, downfalls: [Downfall]) -> Mystery? {
   alibis = try false_alibis(edit rng, actual, [theft] + shy, downfalls, errands)
   fibs = cover_stories(edit rng, alibis, errands)
 
-  var clue_times: List<Time> = Room.all.map(_ => pick(edit rng, window))
-  for fib in fibs {
-    if fib.secret is not none and rng.chance(0.7) { clue_times[Int(fib.cover)] = fib.time }
-  }
-
-  for index, fib in alibis {
-    if downfalls[index] is :clue { clue_times[Int(room_for_clue(fib, actual))] = fib.time }
-  }
-
-  clue_times[Int(Room.kitchen)] = last_seen
-  clue_times[Int(trail[trail.size - 1])] = last_seen + 4
+  clue_times = clue_times_for(edit rng, window, actual, trail, fibs, downfalls)
 
   Mystery {
     level,
@@ -107,11 +97,11 @@ fn secret_errands(
   level: Level,
   thief: Person,
   taken_at: Time,
-  window: [Time],
+  window: TheftWindow,
 ) -> List<Errand> {
   count = rng.between(3, 4)
   rooms = rng.sample(other_rooms, count)
-  other_times = window.filter(time => time != taken_at)
+  other_times = window.times().filter(time => time != taken_at)
   var errands = List<Errand>()
   for index, person in rng.sample(Person.all, count) {
     is_at_theft = person != thief and match level {
@@ -132,13 +122,13 @@ fn shy_errands(
   theft: Errand,
   downfalls: [Downfall],
   secret: [Errand],
-  window: [Time],
+  window: TheftWindow,
 ) -> List<Errand>? {
   var shy = List<Errand>()
   for downfall in downfalls {
     time: Time = match downfall {
       :clue if rng.chance(0.8) => theft.time
-      :clue | :witness => pick(edit rng, window)
+      :clue | :witness => pick(edit rng, window.times())
 
       // At the time of the theft, whatever cleared them would break their story first.
       :confession =>
@@ -205,6 +195,37 @@ fn false_alibis(
   }
 
   fibs
+}
+
+// Chooses the time that each room's clue is about. A room has only one clue, so each step
+// overwrites those before it. Keep them in this order, from the clues that a case can do without to
+// those that it can't.
+fn clue_times_for(
+  edit rng: Rng,
+  window: TheftWindow,
+  actual: Afternoon,
+  trail: [Room],
+  fibs: [Fib],
+  downfalls: [Downfall],
+) -> List<Time> {
+  // Any of the three times will do for a room that has no other job.
+  times = window.times()
+  var clue_times: List<Time> = Room.all.map(_ => pick(edit rng, times))
+
+  // A secret's fib often falls to a clue in the room that it names, but a witness may do instead.
+  for fib in fibs {
+    if fib.secret is not none and rng.chance(0.7) { clue_times[Int(fib.cover)] = fib.time }
+  }
+
+  // A story that was dealt a clue as its downfall has to get one, or the draft is thrown away.
+  for index, fib in fibs.filter(fib => fib.secret is none) {
+    if downfalls[index] is :clue { clue_times[Int(room_for_clue(fib, actual))] = fib.time }
+  }
+
+  // The clues at the ends of the crumbs are her only way to learn the three times.
+  clue_times[Int(Room.kitchen)] = window.last_seen
+  clue_times[Int(trail[trail.size - 1])] = window.hidden_by()
+  clue_times
 }
 
 // Where a clue would break this story. If a shy relative is away as the cake goes, it has to clear

@@ -1,5 +1,5 @@
 // A next step for a child who is stuck. It tells her nothing that she couldn't have worked out.
-import ./afternoon { Person, Time, all_times }
+import ./afternoon { Person, Time }
 import ./facts { could_have_gone_at }
 import ./game { Game }
 import ./house { Room }
@@ -155,7 +155,7 @@ pub proof fn hints_ignore_who_did_it(one: Game, other: Game) {
   prove fib_to_challenge(one)?.time == fib_to_challenge(other)?.time
   prove fib_to_challenge(one)?.cover == fib_to_challenge(other)?.cover
   prove one.has_every_secret() == other.has_every_secret()
-  prove times_that_matter(one) == times_that_matter(other)
+  prove one.case.window().times() == other.case.window().times()
 }
 
 // An ordinary case keeps the thief's fib for last, as it makes the best ending. In a tricky case
@@ -203,14 +203,8 @@ fn next_lead(current: Game) -> Lead {
     return :follow_crumbs(room)
   }
 
-  lead_after_crumbs(current.notes, times_that_matter(current))
+  lead_after_crumbs(current.notes, current.case.window().times())
     else panic("she hasn't tried everything")
-}
-
-fn times_that_matter(current: Game) -> List<Time> {
-  claim every time: Time { result.has(time) == current.case.matters(time) }
-
-  all_times.filter(time => current.case.matters(time))
 }
 
 // Whom to ask about a time, going by where her sure notes put them then.

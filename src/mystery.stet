@@ -3,6 +3,7 @@ import ./afternoon { Afternoon, Person, Time, family_size, time_count }
 import ./facts { Fact }
 import ./house { Direction, House, Room }
 import ./notebook { Entry, Notebook, Source }
+import ./theft_window { TheftWindow }
 import ./witness
 
 pub table Level | title: Str {
@@ -44,12 +45,12 @@ pub fn Mystery.crumbs_lead_to(self, room: Room) -> Room? {
   @trail.get(step + 1)
 }
 
-// Whether she may have to ask about that time. A case needs only the three that follow the
-// kitchen's clue.
-pub fn Mystery.matters(self, time: Time) -> Bool {
-  last_seen = @clue_times[Int(Room.kitchen)]
-  last_seen < time <= last_seen + 3
+pub fn Mystery.window(self) -> TheftWindow {
+  TheftWindow { last_seen: @clue_times[Int(Room.kitchen)] }
 }
+
+// Whether she may have to ask about that time. A case can be solved from its three times alone.
+pub fn Mystery.matters(self, time: Time) -> Bool { @window().has(time) }
 
 // Whether her minutes allow for asking everyone about that time, even if it doesn't matter.
 pub fn Mystery.allows_for(self, time: Time) -> Bool { @level is :ordinary or @matters(time) }

@@ -119,7 +119,8 @@ fn cake_clues_fit(case: Mystery) -> Bool {
 
   :cake_there(seen) = case.clue(:kitchen).fact else return false
   :cake_gone(hidden) = case.clue(case.hiding_place()).fact else return false
-  seen == case.clue_times[Int(Room.kitchen)] and hidden == seen + 4
+  window = case.window()
+  seen == window.last_seen and hidden == window.hidden_by()
 }
 
 // The solver takes every clue and answer without walking, but she has to go and get them.
