@@ -20,7 +20,13 @@ pub const minutes_for_mistake = 2
 claim family_size * time_count * minutes_to_ask + Room.all.size * minutes_to_search
   < minutes_to_party(:ordinary)
 
-// How long she can waste, and still do all that the case allows for.
+// Whether her minutes stretch to asking everyone about that time. An ordinary case's cover all six,
+// but a tricky case's only cover the three that matter.
+pub fn is_in_budget(case: Mystery, time: Time) -> Bool {
+  case.level is :ordinary or case.matters(time)
+}
+
+// How long she can waste, and still make every search and ask every question that's in her budget.
 pub spec fn minutes_to_spare(level: Level) -> Int {
   if level is :tricky { 4 } else { 6 }
 }
@@ -41,7 +47,7 @@ pub type Game {
   pub readonly room: Room = :kitchen,
   pub readonly minutes_left: Size,
 
-  // What she has spent on wrong challenges, and on questions that the case doesn't allow for.
+  // What she has spent on wrong challenges, and on questions that aren't in her budget.
   pub readonly minutes_wasted: ProofOnly<Int> = proof_only(0),
 }
   // Unless she wastes more than she can spare, there's time for all that's still to do.
@@ -120,7 +126,7 @@ pub proof fn thorough_detective_wins(current: Game) {
 pub proof fn there_is_time_for_everything(current: Game) {
   claim current.minutes_wasted > 0 or current.minutes_left > 0
   claim every time: Time {
-    current.case.level is :tricky or current.case.allows_for(time)
+    current.case.level is :tricky or is_in_budget(current.case, time)
   }
 }
 
@@ -212,11 +218,11 @@ pub fn Game.ask(edit self, time: Time) -> (Person, Reply) {
   }
 
   claim @minutes_wasted - old @minutes_wasted
-    == if @case.allows_for(time) { 0 } else { old @minutes_left - @minutes_left }
+    == if is_in_budget(@case, time) { 0 } else { old @minutes_left - @minutes_left }
 
   person = @case.relative_in(@room) else fail Refusal.nobody_here
   pay_unless_repeated(edit @minutes_left, minutes_to_ask, @has_asked(person, time))
-  if not @case.allows_for(time) {
+  if not is_in_budget(@case, time) {
     @minutes_wasted = proof_only(@minutes_wasted + (old @minutes_left - @minutes_left))
   }
 

@@ -1,6 +1,7 @@
 import codec
 import sha256
 import ./afternoon { all_times }
+import ./game { is_in_budget }
 import ./notebook { Entry }
 import ./playthrough { clash, had_a_chance, placements }
 
@@ -133,7 +134,7 @@ fn fullest_notebook(case: Mystery) -> Notebook {
   var notes = Notebook.new()
   notes.write(Room.all.map(room => case.clue(room)))
   for person in Person.all {
-    for time in all_times.filter(time => case.allows_for(time)) {
+    for time in all_times.filter(time => is_in_budget(case, time)) {
       notes.write(case.answer(person, time))
     }
   }

@@ -52,9 +52,6 @@ pub fn Mystery.window(self) -> TheftWindow {
 // Whether she may have to ask about that time. A case can be solved from its three times alone.
 pub fn Mystery.matters(self, time: Time) -> Bool { @window().has(time) }
 
-// Whether her minutes allow for asking everyone about that time, even if it doesn't matter.
-pub fn Mystery.allows_for(self, time: Time) -> Bool { @level is :ordinary or @matters(time) }
-
 pub fn Mystery.relative_in(self, room: Room) -> Person? {
   Person.all.first_where(person => @waiting_in[Int(person)] == room)
 }

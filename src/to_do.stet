@@ -1,13 +1,13 @@
-// For proofs only: how long it would take to add the searches, and the questions that the case
-// allows for, that are missing from a notebook.
+// For proofs only: how long it would take to add the searches, and the questions in her
+// budget, that are missing from a notebook.
 import ./afternoon { Person, Time, all_times }
-import ./game { minutes_to_ask, minutes_to_search }
+import ./game { is_in_budget, minutes_to_ask, minutes_to_search }
 import ./house { Room }
 import ./mystery { Mystery }
 import ./notebook { Notebook }
 
 spec fn questions_for(case: Mystery, person: Person, notes: Notebook) -> Int {
-  all_times.count(time => case.allows_for(time) and not notes.has_answer(person, time))
+  all_times.count(time => is_in_budget(case, time) and not notes.has_answer(person, time))
 }
 
 spec fn questions(case: Mystery, notes: Notebook) -> Int {
@@ -28,7 +28,7 @@ pub proof fn nothing_is_left(case: Mystery, notes: Notebook) {
   claim if minutes_needed(case, notes) == 0 {
     (every room: Room { notes.has_clue(room) }) and every person: Person {
       every time: Time {
-        if case.allows_for(time) { notes.has_answer(person, time) }
+        if is_in_budget(case, time) { notes.has_answer(person, time) }
       }
     }
   }
@@ -52,7 +52,7 @@ pub proof fn question_is_done(
   require after.has_all(before.entries), after.has_answer(person, time)
   claim minutes_needed(case, after) <= minutes_needed(case, before)
   claim before.has_answer(person, time)
-    or not case.allows_for(time)
+    or not is_in_budget(case, time)
     or minutes_needed(case, after) <= minutes_needed(case, before) - minutes_to_ask
 
   fewer_searches(before, after)
@@ -62,12 +62,12 @@ pub proof fn question_is_done(
     fewer_questions_for(case, other, before, after)
   }
 
-  if case.allows_for(time) and not before.has_answer(person, time) {
+  if is_in_budget(case, time) and not before.has_answer(person, time) {
     count_drops(
       all_times,
       time,
-      at => case.allows_for(at) and not after.has_answer(person, at),
-      at => case.allows_for(at) and not before.has_answer(person, at),
+      at => is_in_budget(case, at) and not after.has_answer(person, at),
+      at => is_in_budget(case, at) and not before.has_answer(person, at),
     )
     prove questions(case, after) < questions(case, before) by { cases person }
   }

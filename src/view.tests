@@ -1,5 +1,6 @@
 import random
 import ./afternoon { Person }
+import ./game { is_in_budget }
 import ./house { Direction, Room }
 import ./moves
 import ./mystery { Level, Motive, Mystery }
@@ -173,7 +174,7 @@ fn gather_everything(edit window: Window) {
   for room in Room.all {
     moves.stroll_to(edit window.state, room)
     for time in 0..6 {
-      if window.game().case.allows_for(time) { window.state.ask(time) }
+      if is_in_budget(window.game().case, time) { window.state.ask(time) }
     }
 
     _ = window.uncut_text()
