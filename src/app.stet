@@ -5,7 +5,7 @@ import ./game { Game, Refusal }
 import ./generate
 import ./hints
 import ./house { Direction }
-import ./mystery { Fib, Level, Mystery }
+import ./mystery { Level, Mystery }
 import ./notebook { Entry }
 import ./solver
 import ./story
@@ -15,10 +15,13 @@ pub type Page = welcome | house | notebook | lineup(chosen: Person?) | ending(ac
 // A box over the page, which she reads and then closes.
 pub data Notice { title: Text, passage: List<Text> }
 
+// What has just happened in the house. If that was an answer, `told` has the entries in it.
+pub data Scene { passage: List<Text>, told: List<Entry> = [] }
+
 pub type App {
   pub readonly number: u32,
   pub readonly game: Game,
-  pub readonly passage: List<Text>,  // What has just happened in the house.
+  pub readonly scene: Scene,
   pub page: Page = :welcome,
   pub place: Bookmark = Bookmark.new(),
   pub notice: Notice? = none,
@@ -35,8 +38,10 @@ pub fn App.for_case(number: u32, case: Mystery) -> App {
   proved require solver.is_fit_to_play(case)
 
   current = Game.new(case)
-  App { number, passage: story.arrival(case, current.room), game: current }
+  App { number, scene: arrival(current), game: current }
 }
+
+fn arrival(current: Game) -> Scene { Scene { passage: story.arrival(current.case, current.room) } }
 
 table excuse(refusal: Refusal) -> Str {
   :nobody_here => "There's nobody in here to ask."
@@ -44,39 +49,39 @@ table excuse(refusal: Refusal) -> Str {
 }
 
 pub fn App.walk(edit self, direction: Direction) {
-  @passage = if @game.walk(direction) {
-    story.arrival(@game.case, @game.room)
+  @scene = if @game.walk(direction) {
+    arrival(@game)
   } else {
-    ["Bonk. That's a wall."]
+    Scene { passage: ["Bonk. That's a wall."] }
   }
 }
 
 pub fn App.ask(edit self, time: Time) {
   (person, reply) = @game.ask(time) catch refusal {
-    @passage = [excuse(refusal)]
+    @scene = Scene { passage: [excuse(refusal)] }
     return
   }
 
   match reply {
     :answer(told) => {
       @place.turn_to(told[0])
-      @passage = story.interview(person, time, told)
+      @scene = Scene { passage: story.interview(person, time, told), told }
     }
     :caught(fib) => {
       @place.turn_to(fib.entry())
-      @passage = story.retraction(@game.case, fib)
+      @scene = Scene { passage: story.retraction(@game.case, fib) }
     }
   }
 }
 
 pub fn App.search(edit self) {
   clue = @game.search() catch refusal {
-    @passage = [excuse(refusal)]
+    @scene = Scene { passage: [excuse(refusal)] }
     return
   }
 
   @place.turn_to(clue)
-  @passage = story.search(@game.case, @game.room, clue)
+  @scene = Scene { passage: story.search(@game.case, @game.room, clue) }
 }
 
 pub fn App.entries_in_view(self) -> List<Entry> { @game.notes.in_square(@place.row, @place.time) }
@@ -93,13 +98,9 @@ pub fn App.challenge(edit self) {
   @notice = Notice { title, passage }
 
   // She mustn't come back to the house and find the same fib still being told.
-  if outcome is :succeeded(caught) and caught.any(fib => @is_showing(fib)) {
-    @passage = story.arrival(@game.case, @game.room)
+  if outcome is :succeeded(caught) and caught.any(fib => @scene.told.has(fib.entry())) {
+    @scene = arrival(@game)
   }
-}
-
-fn App.is_showing(self, fib: Fib) -> Bool {
-  @passage == story.interview(fib.person, fib.time, [fib.entry()])
 }
 
 pub fn App.think(edit self) {

@@ -1,13 +1,14 @@
 import random
 import ./house { Room }
 import ./moves
+import ./mystery { Fib }
 import ./playthrough { three_times }
 import ./reader
 
 fn App.ask_about(edit self, fib: Fib) -> List<Text> {
   moves.go_to_fibber(edit self, fib)
   @ask(fib.time)
-  @passage
+  @scene.passage
 }
 
 test "a fib is repeated until she catches it, and from then on she's told only the truth" (
@@ -35,7 +36,7 @@ test "a fib is repeated until she catches it, and from then on she's told only t
     shown = state.ask_about(latest)
     moves.catch_fib(edit state, next)
     caught.push(next)
-    expect (state.passage == shown) == (latest != next)
+    expect (state.scene.passage == shown) == (latest != next)
 
     before = copy state.game
     for index, fib in case.fibs {

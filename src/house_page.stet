@@ -25,7 +25,12 @@ pub fn show(edit state: App) {
     })
   })
 
-  ui.panel(state.game.room.title, height: :fill, padding: (1, 0), () => look.passage(state.passage))
+  ui.panel(
+    state.game.room.title,
+    height: :fill,
+    padding: (1, 0),
+    () => look.passage(state.scene.passage),
+  )
   look.key_bar([
     ("←↑↓→", "walk"),
     ("1-6", "ask"),

@@ -50,7 +50,7 @@ fn Twins.ask_again(self, fib: Fib) {
   moves.go_to_fibber(edit next.one.state, fib)
   moves.go_to_fibber(edit next.other.state, fib)
   next.expect_same_screen("{fib.time + 1}")
-  expect next.one.state.passage[1].contains("You caught me!")
+  expect next.one.state.scene.passage[1].contains("You caught me!")
 }
 
 // Returns who has said that they'd rather not say.
