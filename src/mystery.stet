@@ -130,6 +130,15 @@ pub fn Mystery.confession(self, fib: Fib) -> List<Entry> {
   entries_from(:confessed(fib.person), witness.account(@plan, @actual, fib.person, fib.time, none))
 }
 
+// The room that a confession names, so that the story tells her just what her notebook gains.
+pub fn Mystery.confessed_room(self, fib: Fib) -> Room? {
+  claim (result is none) == (fib.secret is none)
+  claim if result is some(room) { room == @actual.room_of(fib.person, fib.time) }
+
+  entries = @confession(fib)
+  if entries.first()?.fact is some(:only(_, room, _)) { room } else { none }
+}
+
 // A fibber who is caught takes the fib back, and confesses.
 pub fn Mystery.own_up(self, fib: Fib, edit notes: Notebook) {
   claim notes.is_union_of((old notes).entries, @confession(fib))

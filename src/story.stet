@@ -56,11 +56,10 @@ pub fn interview(person: Person, time: Time, answer: [Entry]) -> List<Text> {
 
 // She asks again about a fib that she has caught, and hears no more than its confession told her.
 pub fn retraction(case: Mystery, fib: Fib) -> List<Text> {
-  truth = if fib.secret is none {
-    "I wasn't in the {fib.cover.title} at {clock(fib.time)}, and I'd rather not say where I was."
-  } else {
-    room = case.actual.room_of(fib.person, fib.time)
+  truth = if case.confessed_room(fib) is some(room) {
     "At {clock(fib.time)} I was really in the {room.title}, all by myself."
+  } else {
+    "I wasn't in the {fib.cover.title} at {clock(fib.time)}, and I'd rather not say where I was."
   }
 
   exchange(fib.person, fib.time, "You caught me! {truth}")
@@ -124,10 +123,9 @@ fn confession(case: Mystery, fib: Fib) -> List<Text> {
   name = fib.person.title
   caught =
     "{name} turns pink. \"All right, I wasn't in the {fib.cover.title} at {clock(fib.time)}.\""
-  secret = fib.secret
+  (some(secret), some(room)) = (fib.secret, case.confessed_room(fib))
     else return [caught, "\"Where was I really? I... I'd rather not say.\" How very interesting."]
   (deed, evidence) = admission(secret)
-  room = case.actual.room_of(fib.person, fib.time)
   [
     caught,
     "\"I was alone in the {room.title}, {deed}!\" To prove it, {name} shows you {evidence}. You promise not to tell.",
