@@ -63,7 +63,7 @@ fn real_afternoon(case: Mystery) {
     look.grid_row(look.run(person.title, look.of_person(person)), time => {
       room = case.actual.room_of(person, time)
       fib = case.fib_by(person, time) else return [look.run(room.title)]
-      is_harmless = fib.secret is not none or case.is_shy(fib)
+      is_harmless = fib.hides_secret() or case.is_shy(fib)
       [look.run("{room.title}*", if is_harmless { look.golden } else { look.urgent })]
     })
   }

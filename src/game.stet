@@ -168,12 +168,12 @@ pub fn Game.has_caught(self, fib: Fib) -> Bool { @notes.crossed_out.has(fib.entr
 
 // Returns how many secrets she has unlocked, and how many there are.
 pub fn Game.secret_tally(self) -> (Int, Int) {
-  secrets = @case.fibs.filter(fib => fib.secret is not none)
+  secrets = @case.fibs.filter(fib => fib.hides_secret())
   (secrets.count(fib => @has_caught(fib)), secrets.size)
 }
 
 pub fn Game.has_every_secret(self) -> Bool {
-  @case.fibs.all(fib => fib.secret is none or @has_caught(fib))
+  @case.fibs.all(fib => fib.is_unexplained() or @has_caught(fib))
 }
 
 // Whatever she starts before the party, she may finish.

@@ -42,7 +42,8 @@ pub fn case_numbered(number: u32, level: Level = :ordinary) -> Mystery {
 fn is_puzzling(case: Mystery, downfalls: [Downfall]) -> Bool {
   notes = solver.open_evidence(case)
   notes.suspects().size >= 3
-    and case.fibs.filter(fib => fib.secret is none).map(fib => downfall_of(fib, notes)) == downfalls
+    and case.fibs.filter(fib => fib.is_unexplained()).map(fib => downfall_of(fib, notes))
+      == downfalls
 }
 
 fn downfall_of(fib: Fib, notes: Notebook) -> Downfall {
@@ -214,11 +215,11 @@ fn clue_times_for(
 
   // A secret's fib often falls to a clue in the room that it names, but a witness may do instead.
   for fib in fibs {
-    if fib.secret is not none and rng.chance(0.7) { clue_times[Int(fib.cover)] = fib.time }
+    if fib.hides_secret() and rng.chance(0.7) { clue_times[Int(fib.cover)] = fib.time }
   }
 
   // A story that was dealt a clue as its downfall has to get one, or the draft is thrown away.
-  for index, fib in fibs.filter(fib => fib.secret is none) {
+  for index, fib in fibs.filter(fib => fib.is_unexplained()) {
     if downfalls[index] is :clue { clue_times[Int(room_for_clue(fib, actual))] = fib.time }
   }
 

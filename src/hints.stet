@@ -171,7 +171,7 @@ fn fib_to_challenge(current: Game) -> Fib? {
 
   exposed = solver.exposed_fibs(current.case, current.notes)
   match current.case.level {
-    :ordinary => exposed.min_by(fib => fib.secret is none)
+    :ordinary => exposed.min_by(fib => fib.is_unexplained())
     :tricky => exposed.min_by(fib => (fib.time, Int(fib.cover)))
   }
 }

@@ -16,9 +16,14 @@ pub type Secret = late_present | card | song | dance | vase | balloons | nap | m
 // Why the thief took the cake.
 pub type Motive = cat | spelling | nibble | sunshine | sprinkles
 
-// `person` pretends to have been alone in `cover` at `time`. The thief's fib about the time of the
-// theft has no `secret`, and nor has a shy relative's, so nothing here tells those two apart.
+// `person` pretends to have been alone in `cover` at `time`.
 pub data Fib { person: Person, time: Time, cover: Room, secret: Secret? }
+
+pub fn Fib.hides_secret(self) -> Bool { @secret is not none }
+
+// Whether it's the thief's fib about the time of the theft, or a shy relative's. Neither will say
+// where they really were, and nothing in a Fib tells those two apart.
+pub fn Fib.is_unexplained(self) -> Bool { not @hides_secret() }
 
 pub fn Fib.entry(self) -> Entry {
   Entry { source: :said(@person), fact: :only([@person], @cover, @time) }
@@ -61,7 +66,9 @@ pub fn Mystery.fib_by(self, person: Person, time: Time) -> Fib? {
 }
 
 // Only the ending may ask this. Until then, a shy relative has to pass for the thief.
-pub fn Mystery.is_shy(self, fib: Fib) -> Bool { fib.secret is none and fib.person != @actual.thief }
+pub fn Mystery.is_shy(self, fib: Fib) -> Bool {
+  fib.is_unexplained() and fib.person != @actual.thief
+}
 
 pub spec fn Mystery.true_or_fibs(self, entries: [Entry]) -> Bool {
   every entry in entries {
@@ -126,7 +133,7 @@ pub fn Mystery.confession(self, fib: Fib) -> List<Entry> {
       and entry.people().has(fib.person)
   }
 
-  if fib.secret is none { return [] }
+  if fib.is_unexplained() { return [] }
   entries_from(:confessed(fib.person), witness.account(@plan, @actual, fib.person, fib.time, none))
 }
 

@@ -169,7 +169,7 @@ pub spec fn is_solvable(case: Mystery) -> Bool {
 // more than "My story was false", and it has to be true as well.
 fn can_own_up(fib: Fib, actual: Afternoon) -> Bool {
   room = actual.room_of(fib.person, fib.time)
-  room != fib.cover and (fib.secret is none or actual.people_in(room, fib.time) == [fib.person])
+  room != fib.cover and (fib.is_unexplained() or actual.people_in(room, fib.time) == [fib.person])
 }
 
 // Each fibber was really somewhere else, and had no company if it was for a secret.
