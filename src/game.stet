@@ -88,7 +88,7 @@ pub proof fn notebook_can_be_trusted(current: Game) {
 
 // Nor do its summaries, in the Ask panel, the lineup and the grid.
 pub proof fn summaries_can_be_trusted(current: Game, person: Person, row: Row, time: Time) {
-  claim if current.notes.whereabouts(person, time) is some((room, true)) {
+  claim if current.notes.whereabouts(person, time) is some(:surely(room)) {
     current.case.actual.room_of(person, time) == room
   }
 

@@ -38,8 +38,11 @@ pub fn key_bar(keys: [(Str, Str)]) {
 
 // Where the notebook has someone at that time. It's marked if there's only their own word for it.
 pub fn whereabouts(notes: Notebook, person: Person, time: Time) -> Run {
-  (room, is_sure) = notes.whereabouts(person, time) else return run("·", faint)
-  if is_sure { run(room.title) } else { run("{room.title}?", Style { color: :yellow }) }
+  match notes.whereabouts(person, time) {
+    some(:surely(room)) => run(room.title)
+    some(:maybe(room)) => run("{room.title}?", Style { color: :yellow })
+    none => run("·", faint)
+  }
 }
 
 // The room for text in one square of a grid.

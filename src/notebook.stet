@@ -112,24 +112,27 @@ pub spec fn Notebook.surely_places(self, person: Person, room: Room, time: Time)
   }
 }
 
-// Returns the room in which the entries that still stand put someone, and whether that's sure.
-pub fn Notebook.whereabouts(self, person: Person, time: Time) -> (Room, Bool)? {
-  claim if result is some((room, true)) {
+// Where her notes put someone. With `maybe`, there's only that person's own word for it.
+pub type Placing = surely(Room) | maybe(Room)
+
+// Goes by the entries that still stand, and prefers a sure one.
+pub fn Notebook.whereabouts(self, person: Person, time: Time) -> Placing? {
+  claim if result is some(:surely(room)) {
     every actual: Afternoon {
       if sure_ones_are_true(@entries, actual) { actual.room_of(person, time) == room }
     }
   }
 
   claim every room: Room {
-    if @surely_places(person, room, time) { result is some((_, true)) }
+    if @surely_places(person, room, time) { result is some(:surely(_)) }
   }
 
-  var unsure: (Room, Bool)? = none
+  var unsure: Placing? = none
   for entry in @entries {
     (:room(room), at) = entry.square() else continue
     if at != time or not entry.people().has(person) or @crossed_out.has(entry) { continue }
-    if entry.is_sure() { return (room, true) }
-    unsure = (room, false)
+    if entry.is_sure() { return :surely(room) }
+    unsure = :maybe(room)
   }
 
   unsure
@@ -141,7 +144,7 @@ pub fn Notebook.sure_room(self, person: Person, time: Time) -> Room? {
     every room: Room { not @surely_places(person, room, time) }
   }
 
-  if @whereabouts(person, time) is some((room, true)) { room } else { none }
+  if @whereabouts(person, time) is some(:surely(room)) { room } else { none }
 }
 
 // Whether sure entries put someone else in the same room.

@@ -34,12 +34,12 @@ test "an entry is written once, under its room and time" {
 test "a sure entry outranks someone's own word, and a fib that's crossed out counts for nothing" {
   claimed = Entry { source: :said(:gran), fact: alone }
   var notes = notebook_with(claimed)
-  expect notes.whereabouts(:gran, 2) == (:garden, false) and notes.whereabouts(:gran, 3) is none
+  expect notes.whereabouts(:gran, 2) == :maybe(:garden) and notes.whereabouts(:gran, 3) is none
 
   var retracted = copy notes
   retracted.cross_out(claimed)
   expect retracted.whereabouts(:gran, 2) is none
 
   notes.write([Entry { source: :said(:ben), fact: :was_in(:gran, :hall, 2) }])
-  expect notes.whereabouts(:gran, 2) == (:hall, true)
+  expect notes.whereabouts(:gran, 2) == :surely(:hall)
 }

@@ -17,9 +17,9 @@ fn whereabouts(her: Detective, shown: Str, person: Person, time: Time) {
   match said.form {
     "WHERE" => {
       expect her.actual().room_of(person, time) == said.rooms[0]
-      expect known.has((said.rooms[0], true))
+      expect known.has(:surely(said.rooms[0]))
     }
-    "WHERE?" => expect known == [(said.rooms[0], false)]
+    "WHERE?" => expect known == [:maybe(said.rooms[0])]
     else => expect shown == "·" and known.is_empty()
   }
 }
@@ -59,9 +59,9 @@ fn room_square(her: Detective, shown: Str, room: Room, time: Time) {
     }
 
     known = her.sightings(person, time)
-    if known.has((room, true)) {
+    if known.has(:surely(room)) {
       expected.add(name[..1])
-    } else if known.has((room, false)) {
+    } else if known.has(:maybe(room)) {
       expected.add("{name[..1]}?")
     }
   }

@@ -7,7 +7,7 @@ import ../game { Game }
 import ../hints { Hint, Lead, Question }
 import ../house { Direction, Room }
 import ../mystery { Level }
-import ../notebook { Entry }
+import ../notebook { Entry, Placing }
 import ../playthrough { clash, had_a_chance, placements }
 import ../reader
 import ../screens { Panel, Window, columns, down, left, panels, right, up }
@@ -75,13 +75,14 @@ pub fn Detective.believes(self, entry: Entry) -> Bool { @promised.has(reader.kin
 
 fn Detective.standing(self) -> List<Entry> { @heard.filter(entry => not @taken_back.has(entry)) }
 
-// Lists the rooms in which her standing notes put someone, and whether each note is sure.
-pub fn Detective.sightings(self, person: Person, time: Time) -> List<(Room, Bool)> {
-  @standing().flat_map(
-    entry => placements(entry.fact)
-      .filter(((who, _, at)) => who == person and at == time)
-      .map(((_, room, _)) => (room, @believes(entry)))
-  )
+// Lists where each of her standing notes puts someone.
+pub fn Detective.sightings(self, person: Person, time: Time) -> List<Placing> {
+  @standing()
+    .flat_map(
+      entry => placements(entry.fact)
+        .filter(((who, _, at)) => who == person and at == time)
+        .map(((_, room, _)) => if @believes(entry) { Placing.surely(room) } else { :maybe(room) })
+    )
 }
 
 pub fn Detective.next_clash(self) -> (Entry, Entry)? {

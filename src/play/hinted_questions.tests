@@ -53,7 +53,7 @@ test "in tricky case 1, the hints pass over everyone who was with Mum" {
 test "in tricky case 12, the hint passes over Mum, whom a clue puts in the Bedroom" {
   var her = Detective.new(12, :tricky)
   her.follow_all([:search(:kitchen), :search(:playroom), :search(:bedroom), :search(:study)])
-  expect her.sightings(:mum, 1) == [(:bedroom, true)]
+  expect her.sightings(:mum, 1) == [:surely(:bedroom)]
   expect her.hint() == :investigate(ask(:dad, 1))
 }
 
@@ -64,7 +64,7 @@ test "in case 12, the hint passes over Auntie Flo once Gran has spotted her" {
   expect her.screen.contains("Party in 48 minutes") and her.hint() == :investigate(ask(:auntie, 3))
 
   her.follow(ask(:gran, 3))
-  expect her.sightings(:auntie, 3) == [(:garden, true)]
+  expect her.sightings(:auntie, 3) == [:surely(:garden)]
   expect her.screen.contains("Party in 47 minutes") and her.hint() == :investigate(ask(:ben, 3))
 }
 
