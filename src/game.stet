@@ -140,14 +140,14 @@ pub fn Game.new(take case: Mystery) -> Game {
 // Returns false if there's no door that way.
 pub fn Game.walk(edit self, direction: Direction) -> Bool {
   // Every door lets her through, however late it is.
-  claim match @case.plan.through_door(old @room, direction) {
+  claim match @case.house.through_door(old @room, direction) {
     some(next) => result and @room == next
     none => not result and @room == old @room
   }
 
   claim @notes == old @notes and @minutes_left == old @minutes_left
 
-  @room = @case.plan.through_door(@room, direction) else return false
+  @room = @case.house.through_door(@room, direction) else return false
   true
 }
 

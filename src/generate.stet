@@ -59,7 +59,7 @@ fn pick<T: Copy>(edit rng: Rng, choices: [T]) -> T {
 }
 
 fn draft(edit rng: Rng, level: Level, downfalls: [Downfall]) -> Mystery? {
-  plan = House.generate(edit rng)
+  house = House.generate(edit rng)
   thief = pick(edit rng, Person.all)
 
   // The afternoon is just long enough for two windows, with a clue on each side.
@@ -71,7 +71,7 @@ fn draft(edit rng: Rng, level: Level, downfalls: [Downfall]) -> Mystery? {
   shy = try shy_errands(edit rng, theft, downfalls[1..], errands, window)
   visits = kitchen_visits(edit rng, shy, errands, taken_at)
   actual = Afternoon.play_out(edit rng, thief, taken_at, shy + errands + visits)
-  trail = try getaway(edit rng, plan, actual)
+  trail = try getaway(edit rng, house, actual)
   alibis = try false_alibis(edit rng, actual, [theft] + shy, downfalls, errands)
   fibs = cover_stories(edit rng, alibis, errands)
 
@@ -79,7 +79,7 @@ fn draft(edit rng: Rng, level: Level, downfalls: [Downfall]) -> Mystery? {
 
   Mystery {
     level,
-    plan,
+    house,
     actual,
     fibs,
     clue_times,
@@ -162,12 +162,12 @@ fn kitchen_visits(edit rng: Rng, shy: [Errand], secret: [Errand], taken_at: Time
 }
 
 // The thief carries the cake through two or three rooms that have nobody in them.
-fn getaway(edit rng: Rng, plan: House, actual: Afternoon) -> List<Room>? {
+fn getaway(edit rng: Rng, house: House, actual: Afternoon) -> List<Room>? {
   empty = Room.all.filter(room => actual.people_in(room, actual.taken_at).is_empty())
   var trail: List<Room> = [:kitchen], here = Room.kitchen
   for _ in 0..3 {
-    here =
-      rng.choice(empty.filter(room => plan.has_door(here, room) and not trail.has(room))) else break
+    here = rng.choice(empty.filter(room => house.has_door(here, room) and not trail.has(room)))
+      else break
     trail.push(here)
   }
 

@@ -16,7 +16,7 @@ test "every number gives a case with several secrets, and always the same one" (
 test "the crumbs go through doors, and both ends have a clue about the cake" (number: u32) {
   case = case_numbered(number, each(Level.all))
   for step in 1..case.trail.size {
-    expect case.plan.has_door(case.trail[step - 1], case.trail[step])
+    expect case.house.has_door(case.trail[step - 1], case.trail[step])
   }
 
   expect case.trail[0] == :kitchen and case.clue(:kitchen).fact is :cake_there(_)
@@ -71,7 +71,7 @@ test "the thief sometimes has a harmless secret too" {
 test "a tricky case is always the same, and has its own house and afternoon" (number: u32) {
   (tricky, ordinary) = (case_numbered(number, :tricky), case_numbered(number))
   expect tricky.level == :tricky and tricky == case_numbered(number, :tricky)
-  expect tricky.plan != ordinary.plan and tricky.actual != ordinary.actual
+  expect tricky.house != ordinary.house and tricky.actual != ordinary.actual
 }
 
 test "a tricky case has one or two shy relatives, besides three or four secrets" (number: u32) {
@@ -153,7 +153,9 @@ test "cases 0 to 49 keep their houses, afternoons and evidence" {
   var digest = sha256.Sha256.new()
   for number in 0..50 {
     case = case_numbered(u32(number), level)
-    digest.add("{case.plan} {case.actual} {case.motive} {case.trail} {case.waiting_in} {case.fibs}")
+    digest.add(
+      "{case.house} {case.actual} {case.motive} {case.trail} {case.waiting_in} {case.fibs}"
+    )
     digest.add("{fullest_notebook(case).entries}")
   }
 

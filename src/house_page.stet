@@ -69,11 +69,11 @@ fn draw_walls(edit frame: Frame) {
 }
 
 fn draw_room(edit frame: Frame, current: Game, room: Room) {
-  plan = current.case.plan
-  (column, row) = plan.position(room)
+  house = current.case.house
+  (column, row) = house.position(room)
   (left, top) = (column * room_width, row * room_height)
-  if plan.through_door(room, :north) is not none { frame.put(left + 5, top, "┤    ├", look.plain) }
-  if plan.through_door(room, :west) is not none {
+  if house.through_door(room, :north) is not none { frame.put(left + 5, top, "┤    ├", look.plain) }
+  if house.through_door(room, :west) is not none {
     for down, piece in ["┴", " ", "┬"] { frame.put(left, top + 1 + down, piece, look.plain) }
   }
 

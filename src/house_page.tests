@@ -50,7 +50,7 @@ test "the map shows each room, who is in it, and just the doors that she can use
   start = App.new(number)
   case = copy start.game.case
   map = after_in(start, "").lines()[1..].map(line => line.char_list())
-  for index, room in case.plan.plan {
+  for index, room in case.house.plan {
     (x, y) = (index % 3 * 15, index / 3 * 4)
     expect reader.wording(columns(map[y + 1], x + 2, x + 15)).rooms == [room]
     expect reader.wording(columns(map[y + 2], x + 2, x + 15)).people
@@ -60,7 +60,7 @@ test "the map shows each room, who is in it, and just the doors that she can use
 
     gaps = [map[y][x + 7], map[y + 4][x + 7], map[y + 2][x], map[y + 2][x + 15]].map(c => c == ' ')
     expect gaps == [Direction.north, :south, :west, :east].map(
-      way => case.plan.through_door(room, way) is not none
+      way => case.house.through_door(room, way) is not none
     )
   }
 }

@@ -18,7 +18,7 @@ pub fn way_to(current: Game, room: Room) -> List<Direction> {
   while here != room {
     direction = Direction.all[rng.below(4)]
     steps.push(direction)
-    here = current.case.plan.through_door(here, direction) else here
+    here = current.case.house.through_door(here, direction) else here
   }
 
   steps

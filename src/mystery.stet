@@ -31,7 +31,7 @@ pub fn Fib.entry(self) -> Entry {
 
 pub data Mystery {
   level: Level = :ordinary,
-  plan: House,
+  house: House,
   actual: Afternoon,
   motive: Motive,
   fibs: List<Fib>,
@@ -77,7 +77,7 @@ pub spec fn Mystery.true_or_fibs(self, entries: [Entry]) -> Bool {
 }
 
 spec fn Mystery.is_honest(self, speaker: Person, entry: Entry) -> Bool {
-  entry.fact.is_true_of(@actual) and witness.could_see(@plan, @actual, speaker, entry.fact)
+  entry.fact.is_true_of(@actual) and witness.could_see(@house, @actual, speaker, entry.fact)
 }
 
 // The answer to "Where were you at that time, and who did you see?"
@@ -94,7 +94,7 @@ pub fn Mystery.answer(self, person: Person, time: Time) -> List<Entry> {
 
   entries_from(
     :said(person),
-    witness.account(@plan, @actual, person, time, @glances[Int(person)][time]),
+    witness.account(@house, @actual, person, time, @glances[Int(person)][time]),
   )
 }
 
@@ -134,7 +134,7 @@ pub fn Mystery.confession(self, fib: Fib) -> List<Entry> {
   }
 
   if fib.is_unexplained() { return [] }
-  entries_from(:confessed(fib.person), witness.account(@plan, @actual, fib.person, fib.time, none))
+  entries_from(:confessed(fib.person), witness.account(@house, @actual, fib.person, fib.time, none))
 }
 
 // The room that a confession names, so that the story tells her just what her notebook gains.

@@ -8,7 +8,7 @@ import ./mystery { Fib, Mystery }
 //   Study     Bedroom - Playroom
 //      |       |          |
 //   Laundry - Garage    Garden
-pub fn plan() -> House {
+pub fn house() -> House {
   House {
     plan: copy Room.all[..],
     doors: [
@@ -51,7 +51,7 @@ pub const ben_fib = Fib { person: :ben, time: 2, cover: :study, secret: none }
 
 pub fn case() -> Mystery {
   Mystery {
-    plan: plan(),
+    house: house(),
     actual: actual(),
     motive: :cat,
     fibs: [gran_fib, uncle_fib, auntie_fib, ben_fib],

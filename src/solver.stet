@@ -127,7 +127,7 @@ fn cake_clues_fit(case: Mystery) -> Bool {
 fn can_be_investigated(case: Mystery) -> Bool {
   claim if result { is_within_reach(case) }
 
-  case.plan.can_be_toured()
+  case.house.can_be_toured()
     and Person.all.all(person => case.relative_in(case.waiting_in[Int(person)]) == person)
 }
 
@@ -148,7 +148,7 @@ spec fn crumbs_show_what_matters(case: Mystery) -> Bool {
 
 // She can walk to every room, and each relative is the one who answers in some room.
 spec fn is_within_reach(case: Mystery) -> Bool {
-  case.plan.is_connected() and every person: Person {
+  case.house.is_connected() and every person: Person {
     any room: Room { case.relative_in(room) == person }
   }
 }

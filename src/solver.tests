@@ -42,7 +42,7 @@ test "a case is unfair if a confession would say more than is true" {
 test "a case is unfair if she can't get into a room" {
   var case = samples.case()
   room = each(Room.all)
-  case.plan.doors.retain(((a, b)) => a != room and b != room)
+  case.house.doors.retain(((a, b)) => a != room and b != room)
   expect not is_fair(case)
 }
 

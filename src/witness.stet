@@ -4,9 +4,9 @@ import ./facts { Fact, all_true }
 import ./house { Direction, House }
 
 // A witness sees all of their own room, and can catch sight of someone through one of its doors.
-pub spec fn could_see(plan: House, actual: Afternoon, witness: Person, fact: Fact) -> Bool {
+pub spec fn could_see(house: House, actual: Afternoon, witness: Person, fact: Fact) -> Bool {
   match fact {
-    :was_in(_, room, time) => plan.has_door(actual.room_of(witness, time), room)
+    :was_in(_, room, time) => house.has_door(actual.room_of(witness, time), room)
     :only(_, room, time) => actual.room_of(witness, time) == room
     :cake_there(time) | :cake_gone(time) => actual.room_of(witness, time) == :kitchen
   }
@@ -14,14 +14,14 @@ pub spec fn could_see(plan: House, actual: Afternoon, witness: Person, fact: Fac
 
 // `glance` is the way that the witness happened to look, if they looked up at all.
 pub fn account(
-  plan: House,
+  house: House,
   actual: Afternoon,
   witness: Person,
   time: Time,
   glance: Direction?,
 ) -> List<Fact> {
   claim all_true(result, actual)
-  claim every fact in result { could_see(plan, actual, witness, fact) }
+  claim every fact in result { could_see(house, actual, witness, fact) }
 
   // It always says where they were, and who with.
   claim result.first() is some(:only(_, _, at)) and at == time
@@ -30,7 +30,7 @@ pub fn account(
   var seen: List<Fact> = [:only(actual.people_in(here, time), here, time)]
   if here == :kitchen and cake_at(actual, time) is some(cake) { seen.push(cake) }
 
-  if glance is some(direction) and plan.through_door(here, direction) is some(there) {
+  if glance is some(direction) and house.through_door(here, direction) is some(there) {
     is_shut_by_thief = there == :kitchen and time == actual.taken_at
     if not is_shut_by_thief and actual.people_in(there, time).last() is some(person) {
       seen.push(:was_in(person, there, time))

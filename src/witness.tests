@@ -1,7 +1,7 @@
 import ./samples
 
 fn told(witness: Person, time: Time, glance: Direction? = none) -> List<Fact> {
-  account(samples.plan(), samples.actual(), witness, time, glance)
+  account(samples.house(), samples.actual(), witness, time, glance)
 }
 
 test "only someone in the kitchen knows about the cake" {
