@@ -1,17 +1,10 @@
 import extra/tui { Frame, Style }
 import ./mystery { Fib, Level }
 import ./samples
-import ./screens { Window, after, after_in, down, left, right, up }
+import ./screens { Window, after, after_in, down, gathered }
 
-// She finds the cake, asks around, and follows the chain of fibs in her notebook.
-const gathered: Text = "s{down}3{down}s{right}3{up}{right}3{up}3{left}243"
+// She goes on to follow the chain of fibs in her notebook.
 const solved: Text = "{gathered}n12\r\r{down.repeat(3)}12\r\r{down.repeat(3)}12\r\rn"
-
-test "the lineup shows what her notes say, and she can still back out" {
-  expect after("{gathered}a").contains("3 Gran       ·          ·          Hall?")
-  expect after("a6").contains("Was it Ben?")
-  expect after("a6a") == after("") and after("a\r") == after("a")
-}
 
 test "a case that's solved in full wins every star" {
   screen = after("{solved}a6\r")

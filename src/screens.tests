@@ -11,6 +11,9 @@ pub const down = "\x1b[B"
 pub const right = "\x1b[C"
 pub const left = "\x1b[D"
 
+// In the sample case, she finds the cake and asks around.
+pub const gathered: Text = "s{down}3{down}s{right}3{up}{right}3{up}3{left}243"
+
 // A game in a terminal's window.
 pub type Window { pub state: App, pub session: ui.Session }
 

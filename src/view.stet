@@ -4,6 +4,7 @@ import ./app { App }
 import ./ending_page
 import ./house_page
 import ./keys
+import ./lineup_page
 import ./look
 import ./notebook_page
 import ./welcome_page
@@ -43,8 +44,8 @@ fn current_page(edit state: App) {
     :welcome => welcome_page.show(edit state)
     :house => house_page.show(edit state)
     :notebook => notebook_page.show(edit state)
-    :lineup(chosen) => ending_page.lineup(edit state, chosen)
-    :ending(accused) => ending_page.ending(edit state, accused)
+    :lineup(chosen) => lineup_page.show(edit state, chosen)
+    :ending(accused) => ending_page.show(edit state, accused)
   }
 
   offer_quit(edit state)
