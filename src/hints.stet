@@ -237,8 +237,10 @@ fn lead_after_crumbs(notes: Notebook, times: [Time]) -> Lead? {
 
 fn first_question(notes: Notebook, times: [Time], whom: Whom) -> Lead? {
   claim match result {
-    some(:ask(Question { person, time, .. })) =>
-      times.has(time) and not notes.has_answer(person, time) and whom.includes(notes, person, time)
+    some(:ask(Question { person, time, is_answered })) => times.has(time)
+      and not notes.has_answer(person, time)
+      and whom.includes(notes, person, time)
+      and is_answered == notes_answer(notes, person, time)
     some(_) => false
     none => every person: Person {
       every time in times {
