@@ -64,11 +64,12 @@ fn draft(edit rng: Rng, level: Level, downfalls: [Downfall]) -> Mystery? {
 
   // The afternoon is just long enough for two windows, with a clue on each side.
   window = TheftWindow { last_seen: rng.below(2) }
-  taken_at = pick(edit rng, window.times())
+  times = window.times()
+  taken_at = pick(edit rng, times)
 
   theft = Errand { person: thief, room: :kitchen, time: taken_at }
-  errands = secret_errands(edit rng, level, thief, taken_at, window)
-  shy = try shy_errands(edit rng, theft, downfalls[1..], errands, window)
+  errands = secret_errands(edit rng, level, thief, taken_at, times)
+  shy = try shy_errands(edit rng, theft, downfalls[1..], errands, times)
   visits = kitchen_visits(edit rng, shy, errands, taken_at)
   actual = Afternoon.play_out(edit rng, thief, taken_at, shy + errands + visits)
   trail = try getaway(edit rng, house, actual)
@@ -98,11 +99,11 @@ fn secret_errands(
   level: Level,
   thief: Person,
   taken_at: Time,
-  window: TheftWindow,
+  times: [Time],
 ) -> List<Errand> {
   count = rng.between(3, 4)
   rooms = rng.sample(other_rooms, count)
-  other_times = window.times().filter(time => time != taken_at)
+  other_times = times.filter(time => time != taken_at)
   var errands = List<Errand>()
   for index, person in rng.sample(Person.all, count) {
     is_at_theft = person != thief and match level {
@@ -123,13 +124,13 @@ fn shy_errands(
   theft: Errand,
   downfalls: [Downfall],
   secret: [Errand],
-  window: TheftWindow,
+  times: [Time],
 ) -> List<Errand>? {
   var shy = List<Errand>()
   for downfall in downfalls {
     time: Time = match downfall {
       :clue if rng.chance(0.8) => theft.time
-      :clue | :witness => pick(edit rng, window.times())
+      :clue | :witness => pick(edit rng, times)
 
       // At the time of the theft, whatever cleared them would break their story first.
       :confession =>
