@@ -1,13 +1,22 @@
 # Who Took the Cake
 
-Grandpa's birthday cake has vanished, and his party starts in an hour. Walk around the house, follow the crumbs, and ask six relatives who they saw. Several are fibbing to hide harmless secrets. Catch them out with your notebook, and name the thief. Each case has its own house and its own afternoon.
+This is a detective game for the terminal. Grandpa's birthday cake has vanished, and his party starts in an hour. You walk around the house, follow the crumbs, and ask six relatives who they saw. Several are fibbing to hide harmless secrets. Catch them out with your notebook, and name the thief.
+
+## Running it
+The game needs a terminal of at least 80 by 24, and saves nothing. Each case has its own house and afternoon, and a number always gives the same case.
 
     stet build
     tmp/main                      # a random case
-    tmp/main --case 12            # the same case every time
-    tmp/main --tricky --case 12   # a tricky case, with or without a number
+    tmp/main --case 0             # the case with that number
+    tmp/main --tricky             # a harder case, which can have a number too
 
-It needs a terminal of at least 80 by 24, and saves nothing.
+## A first confession
+1. Run `tmp/main --case 0`, and press Enter to start in the Kitchen.
+2. Press → to walk into the Hall, and `s` to search it. A card says that nobody was there at 3:00.
+3. Press ←, ↑ and ↑ to find Mum, and `3` to ask her about 3:00. She says that she was in the Hall.
+4. Press `n` to open your notebook, `1` and `2` to pick those two notes, and Enter to challenge her.
+
+> Mum turns pink. "All right, I wasn't in the Hall at 3:00."
 
 ## How to play
 | Key | In the house | In the notebook |
@@ -18,60 +27,36 @@ It needs a terminal of at least 80 by 24, and saves nothing.
 | s | Search the room (2 minutes) | |
 | n | Open the notebook | Close it |
 | h | Get a hint | Get a hint |
-| a | Accuse someone. You get one try | Accuse someone |
+| a | Accuse someone | Accuse someone |
 | ? | Read the rules | |
 | q | Quit | Quit |
 
-Clues never lie, and nobody fibs about seeing someone else or the cake. So a note is *sure* unless it's someone's own word that they were alone, which the notebook marks with a question mark. Confessions are sure too.
+The clock only moves when you spend minutes, so think for as long as you like. Hints are free, and give you one next step.
 
-                 2:00       2:30       3:00       3:30       4:00
-    The cake     there      ·          ·          ·          GONE
-    Hall         ·          ·          M D G?     ·          ·
+You can ask about any half hour from 2:00 to 4:30, but follow the crumbs first. A clue in the Kitchen shows when the cake was last seen, and one at the end of the crumbs shows that it had been hidden within two hours. The half hours in between are **the three times**. The theft was at one of them, and so is every fib.
 
-Here Mum says that only she and Dad were in the Hall at 3:00, but Gran says that she was there alone. Pick those two notes, and Gran has some explaining to do. If you ask her again after that, she owns up again.
+The only fib that anyone tells is that they were alone in some room, so the notebook puts a question mark on such a note. Every other note is **sure**, and so is a confession. Challenge with two notes that can't both be true, and the fibber owns up. Someone with a secret says where they really were, but the thief would "rather not say".
 
-A challenge and the "Proved it" star go only by what the notes say: where a teller must have stood, and how someone behaves when caught, are grounds for a hunch and no more. The lineup warns you for as long as your notes leave more than one suspect.
+You get one accusation, from a lineup of the relatives. There's a star each for naming the thief, proving it, finding the cake and unlocking every secret. It's proof only if your sure notes leave one suspect, and until they do the lineup warns you. The doors and people's behaviour don't count.
 
-The Kitchen's clue and the hidden cake leave three times, and every fib is about one of them.
-
-A hint points to a fib that your notes contradict, or else to the crumbs, and once those are finished to a search or a question about the three times. You can ask about any time yourself. A hint passes over a question if a sure note already shows where that relative was then, though you can still ask it yourself. It only comes back to such a question when a star is still missing and it has nothing else to suggest, since you can't catch a fib that you haven't heard, and a relative may have glimpsed someone. Then it tells you to "ask anyway", and why.
-
-## Tricky cases
-Once you've learned the game, start it with `--tricky`, or press t on the page of rules before you have any notes. That switches between the two levels' cases of the same number, and the next case keeps the level.
-
-- **You have 40 minutes,** which is too few to ask everything. Searching every room and asking everyone about the three times takes 36 minutes, so you have 4 to spare.
-- **One or two innocent relatives are shy.** They fib too, and when caught they'd "rather not say", just like the thief. Only other evidence clears them, so work out when the cake went and who could have been in the Kitchen. The lineup shows the cake's row to help with that. A shy fib isn't a secret, and no star needs it caught. The ending tells what they were really doing.
+A **tricky case** gives you 40 minutes, and searching every room and asking everyone about the three times takes 36. It also has one or two **shy** relatives, who are innocent, but fib and would "rather not say" just like the thief. No star needs their fibs caught. Until you have a note, `t` on the page of rules switches between the two levels.
 
 ## What's proved
-These are about the facts in the game. None of them covers the words or the drawing that show a fact to you. Those that speak of sure notes go by the notebook's own marking. That it doubts only someone's word that they were alone is only tested.
+The proofs are about the game's facts, and not the words or the drawing that show them. They take the notebook's word for which notes are sure.
 
-- A relative who isn't fibbing reports only true facts, about their own room or one that it has a door to. Clues and confessions are true too. A clue is about its own room or the cake, and the confession of a secret says where the fibber was at the time of the fib.
-- A door always lets you through, and walking takes no time.
-- Asking or searching puts the whole answer or clue in the notebook, and nothing else. It's refused only if there's nobody to ask, or if it's new and time is up. No note is ever lost.
-- No answer has a fib that you've already caught. A relative owns up in place of answering only if you've caught their fib about that time.
-- A challenge succeeds exactly when there's no way the afternoon could have gone that makes both notes true. A failed one leaves the notebook as it was.
-- After a successful challenge, at least one of the two notes is crossed out. Any fib that you picked is crossed out, and nothing else ever is. The challenge reports just the fibs that it has newly caught, and the notebook gains their confessions and nothing more.
-- Every sure note is true, so the sure notes never rule out the thief.
-- Whatever the grid, the Ask panel and the lineup give as sure is true. If a sure note puts someone in a room, they give that as sure. That they leave out nothing else is only tested.
-- An accusation is judged proved exactly when the sure notes leave only that person, and wrong exactly when it isn't the thief.
-- Your notes leave several suspects exactly when naming the thief wouldn't be judged proved. That the lineup shows its warning just then is only tested.
-- In an ordinary case, unless you make a wrong challenge, the hour never runs out.
-- There's always a hint to give. Any step that it gives is still open to you: a fib that your notes contradict and you haven't caught, or a new question or search before time is up. It gives no step only if time is up, or naming the thief would win all four stars.
-- A hint passes over a question if a sure note already puts that relative in a room at that time. It comes back to one only if a star is still missing, you've searched every room, and no other question about the three times is left. It's marked as one to ask anyway just when such a note exists. The answer may still tell you nothing new.
-- A hint suggests a question only once you've searched all along the crumbs, and never one outside the three times.
-- The hints stop only when naming the thief would win all four stars, unless you've wasted too much time. In an ordinary case, you can spend 6 minutes on wrong challenges, and ask whatever you like. In a tricky case, you can spend 4 in all, on wrong challenges and on questions outside the three times.
-- In a tricky case, a hint treats the thief's fib just like a shy relative's. If those two had changed places, and the fibs, the crumbs, the three times, your notes and your minutes were the same, you'd get the same hint. That it gives away nothing about a fib that you haven't heard is only tested.
+- **The evidence is honest.** Clues and confessions are true. A relative who isn't fibbing reports only true facts, about their own room or one that it has a door to. Nobody repeats a fib that you've caught.
+- **The notebook can be trusted.** It gains the whole of each answer, clue and confession, and loses nothing. Every sure note is true, and so is whatever its summaries give as sure.
+- **Challenges are judged exactly.** One succeeds just when the two notes can't both be true. Any fib among those two is then crossed out, and nothing else ever is.
+- **So are accusations.** One is wrong just when it isn't the thief, and proved just when the sure notes leave only that person.
+- **There's enough time.** In an ordinary case, the hour never runs out unless you make a wrong challenge.
+- **A hint's step is open to you.** It's an uncaught fib that your notes contradict, or a new search or question before time is up. A question comes only after the crumbs, and is about the three times. It's one that your sure notes already answer only when a star is missing and no other such question or search is left.
+- **The hints stop only when you can win all four stars,** unless you've wasted too much time. In an ordinary case you can spend 6 minutes on wrong challenges. In a tricky one you can spend 4 in all, on those and on questions outside the three times.
+- **A tricky case's hints don't depend on which fibber is the thief,** so long as the fibs, the crumbs, the three times, your notes and your minutes are the same.
 
-## What's checked for each case, before it's played
-A solver checks each random draft, and one that fails is thrown away. It's proved that, thanks to that check, this holds of every case that's played:
-
-- You can walk from any room to any other, and every relative is in a room where you can ask them.
-- Every fib is false. The fibber was in another room, and one with a secret was alone there.
-- The clues at the two ends of the crumbs leave three times.
-- If you ask every question about the three times, search every room and challenge each fib that your notes contradict, in any order, then you catch every fib, and your notes leave only the thief.
+A solver checks each case before it's played, and throws away any that fails. It's proved that in a case that passes, you can reach every room and relative, every fib is false, and the two clues leave three times. If you search every room, ask everyone about those times and challenge each fib that your notes contradict, in any order, then you catch every fib and only the thief is left.
 
 ## What's only tested
-- **The words.** A separate reader turns them back into facts, and fails on a sentence that it doesn't know. It reads every note, clue and hint that could be worded, and each kind of answer for every person, room and time. In generated cases, it holds the interviews, searches, confessions, what someone who has been caught says when asked again, the thief's last speech and where the ending puts a shy relative against the real afternoon. Of a secret, a motive or what a shy relative was doing, it only checks that no other relative, room or time is named. On the page of rules, it reads which evidence can be trusted. It doesn't read the rest of that page, or the scenery.
-- **The screens.** Generated cases of both levels are played to the end by the keys, from what's on the screen alone, and trusting only what the page of rules promises. On the way, the grid, the notebook's lists, the Ask panel, the lineup and the ending's table are compared with the real afternoon, and with what she has read. The lineup's warning is compared with the star that naming the thief would win, whoever is chosen. A fib has to leave the house's panel once it's caught.
-- **Shy relatives.** That there are one or two, that their stories and the thief's fall in the same ways, and that the screens treat them alike. For that, tricky cases are played beside a twin in which the thief and a shy relative have changed places, and every page has to match, colours and all, for as long as the notes do.
-- **The rest.** That a case is always found and needs its confessions, what each action costs, which step a hint picks and what it says is missing, the map, the stars, the keys and quitting. Generated cases are played thoroughly, carelessly and by the hints, against a separate, plain model of the rules. The hints are followed to all four stars, both from the start and from partway through.
+- **The words.** A separate reader turns the notes, answers, clues, confessions and hints back into facts, which have to match. It skips the scenery, and of a secret or a motive it only checks that no other relative, room or time is named.
+- **The screens.** Generated cases are played by the keys, from the screen alone. The notebook's question marks and summaries, the lineup's warning and the ending are compared with what was read and what really happened.
+- **Shy relatives.** Tricky cases are played beside a twin in which the thief and a shy relative have changed places, and every page has to match for as long as the notes do.
+- **The rest.** Tests cover that a case is always found, what each action costs, which step a hint picks and that it gives away no unheard fib, the map, the stars, the keys and quitting. Costs and hints are compared with a separate, plain model of the rules.

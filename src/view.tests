@@ -16,6 +16,14 @@ fn has_quit_after(typed: Str) -> Bool {
   window.session.has_quit()
 }
 
+test "the README's first confession goes as it says" {
+  var window = Window.new(App.new(0))
+  expect window.press("\r{right}s").contains("Looked in at 3:00. Nobody in the hall.")
+  expect window.press("{left}{up}{up}3").contains("At 3:00 I was in the Hall")
+  expect window.press("n12\r")
+    .contains(`Mum turns pink. "All right, I wasn't in the Hall at 3:00."`)
+}
+
 test "she can read the rules again without losing her place" {
   expect after("s?").contains("What every detective knows") and after("s?\r") == after("s")
 }
