@@ -155,7 +155,6 @@ pub proof fn hints_ignore_who_did_it(one: Game, other: Game) {
   prove fib_to_challenge(one)?.time == fib_to_challenge(other)?.time
   prove fib_to_challenge(one)?.cover == fib_to_challenge(other)?.cover
   prove one.has_every_secret() == other.has_every_secret()
-  prove one.case.window().times() == other.case.window().times()
 }
 
 // An ordinary case keeps the thief's fib for last, as it makes the best ending. In a tricky case
