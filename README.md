@@ -33,7 +33,7 @@ The game needs a terminal of at least 80 by 24, and saves nothing. Each case has
 
 The clock only moves when you spend minutes, so think for as long as you like. Hints are free, and give you one next step.
 
-You can ask about any half hour from 2:00 to 4:30, but follow the crumbs first. A clue in the Kitchen shows when the cake was last seen, and one at the end of the crumbs shows that it had been hidden within two hours. The half hours in between are **the three times**. The theft was at one of them, and so is every fib.
+You can ask about any half hour from 2:00 to 4:30, but follow the crumbs first. A clue in the Kitchen shows when the cake was last seen, and one at the end of the crumbs shows that it had been hidden within two hours. The half hours in between are **the three times**. The theft was at one of them, and every fib is about one of them.
 
 The only fib that anyone tells is that they were alone in some room, so the notebook puts a question mark on such a note. Every other note is **sure**, and so is a confession. Challenge with two notes that can't both be true, and the fibber owns up. Someone with a secret says where they really were, but the thief would "rather not say".
 
@@ -49,7 +49,7 @@ The proofs are about the game's facts, and not the words or the drawing that sho
 - **Challenges are judged exactly.** One succeeds just when the two notes can't both be true. Any fib among those two is then crossed out, and nothing else ever is.
 - **So are accusations.** One is wrong just when it isn't the thief, and proved just when the sure notes leave only that person.
 - **There's enough time.** In an ordinary case, the hour never runs out unless you make a wrong challenge.
-- **A hint's step is open to you.** It's an uncaught fib that your notes contradict, or a new search or question before time is up. A question comes only after the crumbs, and is about the three times. It's one that your sure notes already answer only when a star is missing and no other such question or search is left.
+- **A hint's step is open to you.** It's an uncaught fib that your notes contradict, or a new search or question before time is up. A question comes only after the crumbs, and is about the three times. It asks where someone was, though a sure note already shows that, only when a star is missing and only questions of that kind are left.
 - **The hints stop only when you can win all four stars,** unless you've wasted too much time. In an ordinary case you can spend 6 minutes on wrong challenges. In a tricky one you can spend 4 in all, on those and on questions outside the three times.
 - **A tricky case's hints don't depend on which fibber is the thief,** so long as the fibs, the crumbs, the three times, your notes and your minutes are the same.
 
@@ -58,5 +58,5 @@ A solver checks each case before it's played, and throws away any that fails. It
 ## What's only tested
 - **The words.** A separate reader turns the notes, answers, clues, confessions and hints back into facts, which have to match. It skips the scenery, and of a secret or a motive it only checks that no other relative, room or time is named.
 - **The screens.** Generated cases are played by the keys, from the screen alone. The notebook's question marks and summaries, the lineup's warning and the ending are compared with what was read and what really happened.
-- **Shy relatives.** Tricky cases are played beside a twin in which the thief and a shy relative have changed places, and every page has to match for as long as the notes do.
+- **Shy relatives.** Tricky cases are played beside a twin in which the thief and a shy relative have changed places, and every page before the ending has to match for as long as the notes do.
 - **The rest.** Tests cover that a case is always found, what each action costs, which step a hint picks and that it gives away no unheard fib, the map, the stars, the keys and quitting. Costs and hints are compared with a separate, plain model of the rules.
